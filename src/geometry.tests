@@ -1,0 +1,68 @@
+import vectors { vec2 }
+
+type Coordinate = Int where -20 <= it <= 20
+data Spot { x: Coordinate, y: Coordinate }
+
+fn Spot.vec(self) -> Vec { vec2(F64(@x) / 10, F64(@y) / 10) }
+
+fn circle(x: F64, y: F64, radius: F64) -> Shape { :circle(vec2(x, y), radius) }
+fn level_line(y: F64) -> Shape { :line(vec2(0.0, y), vec2(1.0, 0.0)) }
+
+fn shape_through(place: Vec, other: Vec, is_line: Bool) -> Shape {
+  span = distance(place, other)
+  if is_line { :line(other, (place - other) / span) } else { :circle(other, span) }
+}
+
+fn distance_from(shape: Shape, place: Vec) -> F64 {
+  match shape {
+    :line(through, direction) => (place - through).cross(direction).abs()
+    :circle(center, radius) => (distance(center, place) - radius).abs()
+  }
+}
+
+test "shapes drawn through a place cross there, and only where both of them pass" (
+  place: Spot,
+  a: Spot,
+  b: Spot,
+) {
+  if place == a or place == b { return }
+  first = shape_through(place.vec(), a.vec(), each(false, true))
+  second = shape_through(place.vec(), b.vec(), each(false, true))
+  places = crossings(first, second) catch miss {
+    expect miss == :same_shape
+    expect (a.x - place.x) * (b.y - place.y) == (a.y - place.y) * (b.x - place.x)
+    return
+  }
+
+  expect places.any(found => distance(found, place.vec()) < 1e-9)
+  expect places.all(found => distance_from(first, found) + distance_from(second, found) < 1e-9)
+}
+
+test "shapes that touch meet once, despite rounding" {
+  expect crossings(circle(0, 0, 0.1), circle(0.3, 0, 0.2)).size == 1
+  expect crossings(circle(0, 0, 0.3), circle(0.1, 0, 0.2)).size == 1
+  expect crossings(level_line(0.1 + 0.2), circle(0, 0, 0.3)).size == 1
+}
+
+test "shapes that don't meet say why, and by how much" {
+  expect crossings(circle(0, 0, 1), circle(5, 0, 2)) fails :apart(gap) and gap == 2
+  expect crossings(circle(0, 0, 1), circle(1, 0, 5)) fails :nested(gap) and gap == 3
+  expect crossings(circle(0, 0, 1), circle(0, 0, 1)) fails :same_shape
+  expect crossings(circle(0, 0, 1), level_line(4)) fails :apart(gap) and gap == 3
+  expect crossings(level_line(0), level_line(1)) fails :parallel
+  expect crossings(circle(0, 0, 1e200), level_line(0)) fails :out_of_range
+}
+
+test "the circle that sees a chord at an angle passes through the vertex" (
+  vertex: Spot,
+  a: Spot,
+  b: Spot,
+) {
+  (u, v) = (a.vec() - vertex.vec(), b.vec() - vertex.vec())
+  if u.cross(v).abs() < 1e-6 { return }
+  seeing = circle_seeing(a.vec(), b.vec(), vec2(u.dot(v), u.cross(v)))
+  expect distance_from(seeing, vertex.vec()) < 1e-9
+}
+
+expect crossing_angle(level_line(0), circle(0, 0, 1), vec2(1.0, 0.0)) == 90
+expect crossing_angle(level_line(1), circle(0, 0, 1), vec2(0.0, 1.0)) == 0
