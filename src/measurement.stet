@@ -1,0 +1,133 @@
+// What an architect can measure, and how far a drawing is from it.
+import ./geometry { Vec, angle_between, angle_between_lines, distance }
+
+// A point's name.
+pub type Point = Text
+
+// Any two points. There needn't be a real wall between them.
+pub data Wall { from: Point, to: Point }
+
+// In meters. Beyond this range, a length's square doesn't fit in a float.
+pub type Length = F64 where 1e-150 <= it <= 1e150
+
+// In degrees. A straight angle is an alignment instead, since it has no side to open to.
+pub type Angle = F64 where 0 < it < 360 and it != 180
+
+pub type Measurement =
+  | distance(from: Point, to: Point, length: Length)
+  | angle(from: Point, corner: Point, to: Point, degrees: Angle)
+  | right_angle(from: Point, corner: Point, to: Point)
+  | parallel(first: Wall, second: Wall)
+  | perpendicular(first: Wall, second: Wall)
+  | aligned(points: Row)
+
+// Points in their order along one straight line.
+pub type Row = List<Point> where it.size >= 3
+
+// Measurements by their names.
+pub type Measurements = Map<Text, Measurement>
+
+pub table Unit | symbol: Str | places: u8 {
+  meters       | " m"        | 3
+  degrees      | "°"         | 2
+}
+
+pub fn Unit.show(self, amount: F64) -> Text {
+  digits = amount.abs().to_fixed(Int(@places))
+  is_negative = amount < 0 and digits.bytes.any(digit => digit is '1'..='9')
+  "{if is_negative { "-" } else { "" }}{digits}{@symbol}"
+}
+
+pub fn Measurement.points(self) -> List<Point> {
+  match self {
+    :distance(from, to, _) => [from, to]
+    :angle(from, corner, to, _) | :right_angle(from, corner, to) => [from, corner, to]
+    :parallel(first, second) | :perpendicular(first, second) => {
+      [first.from, first.to, second.from, second.to]
+    }
+    :aligned(points) => points
+  }
+}
+
+pub fn Measurement.keyword(self) -> Str {
+  match self {
+    :distance(_, _, _) => "distance"
+    :angle(_, _, _, _) => "angle"
+    :right_angle(_, _, _) => "right-angle"
+    :parallel(_, _) => "parallel"
+    :perpendicular(_, _) => "perpendicular"
+    :aligned(_) => "aligned"
+  }
+}
+
+// Returns the number that was read off the instrument, if this kind of measurement has one.
+pub fn Measurement.value(self) -> F64? {
+  match self {
+    :distance(_, _, length) => length
+    :angle(_, _, _, degrees) => degrees
+    :right_angle(_, _, _) | :parallel(_, _) | :perpendicular(_, _) | :aligned(_) => none
+  }
+}
+
+// Returns the measurement as it's written in a plan.
+pub fn Measurement.written(self) -> Text {
+  subject = "{@keyword()} {@points().join(" ")}"
+  if @value() is some(value) { "{subject} {value.without_exponent()}" } else { subject }
+}
+
+// An angle of 270 degrees at an inside corner is one of 90 degrees from the other side.
+pub fn opening(degrees: Angle) -> F64 { min(degrees, 360 - degrees) }
+
+pub data Comparison { stated: F64, drawn: F64, unit: Unit }
+
+pub fn Comparison.difference(self) -> F64 { @drawn - @stated }
+
+// Measures the same thing on a drawing. `places` has the place of each of `points()`, in order.
+pub fn Measurement.compare(self, places: [Vec]) -> Comparison {
+  require places.size == @points().size
+
+  match self {
+    :distance(_, _, length) => {
+      Comparison { stated: length, drawn: distance(places[0], places[1]), unit: :meters }
+    }
+    :angle(_, _, _, degrees) => compare_corner(degrees, places)
+    :right_angle(_, _, _) => compare_corner(90, places)
+    :parallel(_, _) => compare_walls(0, places)
+    :perpendicular(_, _) => compare_walls(90, places)
+    :aligned(_) => Comparison { stated: 0, drawn: bow(places), unit: :meters }
+  }
+}
+
+fn compare_corner(stated: F64, places: [Vec]) -> Comparison {
+  angle = angle_between(places[0] - places[1], places[2] - places[1])
+  Comparison { stated, drawn: if stated > 180 { 360 - angle } else { angle }, unit: :degrees }
+}
+
+fn compare_walls(stated: F64, places: [Vec]) -> Comparison {
+  drawn = angle_between_lines(places[1] - places[0], places[3] - places[2])
+  Comparison { stated, drawn, unit: :degrees }
+}
+
+// Returns how far the points stray from the line between the first and the last.
+fn bow(places: [Vec]) -> F64 {
+  (first, last) = (places[0], places[places.size - 1])
+  var farthest = 0.0
+  for place in places {
+    farthest = max(farthest, (place - first).cross(last - first).abs())
+  }
+
+  farthest / distance(first, last)
+}
+
+// Returns the pairs of points whose direction this measurement speaks of. If a pair is drawn in
+// one place, it has no direction, and `compare` means nothing.
+pub fn Measurement.walls(self) -> List<Wall> {
+  match self {
+    :distance(_, _, _) => []
+    :angle(from, corner, to, _) | :right_angle(from, corner, to) => {
+      [Wall { from: corner, to: from }, Wall { from: corner, to }]
+    }
+    :parallel(first, second) | :perpendicular(first, second) => [first, second]
+    :aligned(points) => [Wall { from: points[0], to: points[points.size - 1] }]
+  }
+}
