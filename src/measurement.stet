@@ -7,6 +7,9 @@ pub type Point = Text
 // Any two points. There needn't be a real wall between them.
 pub data Wall { from: Point, to: Point }
 
+pub fn Wall.has(self, point: Str) -> Bool { point == @from or point == @to }
+pub fn Wall.other_end(self, point: Str) -> Point { if point == @from { @to } else { @from } }
+
 // In meters. Beyond this range, a length's square doesn't fit in a float.
 pub type Length = F64 where 1e-150 <= it <= 1e150
 
