@@ -1,0 +1,69 @@
+// A construction program. Only this module can add a step, whether the step comes from the
+// compiler or from a file, so its rules hold for every program that's run.
+import ./measurement { Measurements, Point, Wall }
+import ./step { Curve, Step, Turn }
+
+// The first two points are put down a measured distance apart.
+pub data Start { wall: Wall, by: Text }
+
+pub type Program {
+  pub readonly measurements: Measurements,
+  pub readonly start: Start,
+  pub readonly steps: List<Step>,
+  fixed: Set<Point>,
+}
+
+pub type Flaw = not_yet_fixed(Point) | fixed_twice(Point) | unsuitable(measurement: Text)
+
+pub fn Program.new(measurements: Measurements, start: Start) -> Program {
+  if start.wall.from == start.wall.to { fail Flaw.fixed_twice(start.wall.to) }
+  if not is_distance_of(measurements, start.by, start.wall) { fail Flaw.unsuitable(start.by) }
+
+  Program { measurements, start, steps: [], fixed: Set.of([start.wall.from, start.wall.to]) }
+}
+
+pub fn Program.add(edit self, step: Step) {
+  if @fixed.has(step.point) { fail Flaw.fixed_twice(step.point) }
+  for point in step.needs() {
+    if not @fixed.has(point) { fail Flaw.not_yet_fixed(point) }
+  }
+
+  check_curve(@measurements, step.first, step.point)
+  check_curve(@measurements, step.second, step.point)
+  @fixed.add(step.point)
+  @steps.push(step)
+}
+
+pub fn Program.fixes(self, point: Point) -> Bool { @fixed.has(point) }
+
+fn check_curve(measurements: Measurements, curve: Curve, point: Point) {
+  match curve {
+    :circle(center, radius) => {
+      if not is_distance_of(measurements, radius, Wall { from: center, to: point }) {
+        fail Flaw.unsuitable(radius)
+      }
+    }
+    :line(_, _, turns) => for turn in turns { check_turn(measurements, turn) }
+    :arc(_, turn) => {
+      if turn.way == :straight { fail Flaw.unsuitable(turn.by) }
+      check_turn(measurements, turn)
+    }
+  }
+}
+
+fn is_distance_of(measurements: Measurements, name: Str, wall: Wall) -> Bool {
+  measurements.get(name) is some(:distance(from, to, _)) and wall.has(from) and wall.has(to)
+}
+
+fn check_turn(measurements: Measurements, turn: Turn) {
+  if not (measurements.get(turn.by) is some(measurement) and turn.way.suits(measurement)) {
+    fail Flaw.unsuitable(turn.by)
+  }
+}
+
+// Returns the names of the spare measurements, which no step uses.
+pub fn Program.checks(self) -> List<Text> {
+  var used = Set.of([@start.by])
+  for step in @steps { used.extend(step.measurements()) }
+  @measurements.keys().filter(name => not used.has(name))
+}

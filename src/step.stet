@@ -1,0 +1,56 @@
+// One step of a construction. It refers to points and measurements by name, and holds no numbers.
+import ./measurement { Measurement, Point, Wall }
+import ./side { Side }
+
+// How a measurement turns one direction into another.
+pub type Way =
+  | left  // by an angle, counterclockwise
+  | right
+  | square  // by a right angle
+  | straight  // not at all
+
+pub data Turn { way: Way, by: Text }
+
+pub fn Way.suits(self, measurement: Measurement) -> Bool {
+  match measurement {
+    :distance(_, _, _) => false
+    :angle(_, _, _, _) => self is :left | :right
+    :right_angle(_, _, _) | :perpendicular(_, _) => self is :square
+    :parallel(_, _) | :aligned(_) => self is :straight
+  }
+}
+
+pub type Curve =
+  | circle(center: Point, radius: Text)
+  // Its direction is that of `along`, after each of the turns.
+  | line(through: Point, along: Wall, turns: List<Turn>)
+  // The circle of the places where the line to the chord's start turns into the line to its end.
+  | arc(chord: Wall, turn: Turn)
+
+pub fn Curve.points(self) -> List<Point> {
+  match self {
+    :circle(center, _) => [center]
+    :line(through, along, _) => [through, along.from, along.to]
+    :arc(chord, _) => [chord.from, chord.to]
+  }
+}
+
+pub fn Curve.measurements(self) -> List<Text> {
+  match self {
+    :circle(_, radius) => [radius]
+    :line(_, _, turns) => turns.map(turn => turn.by)
+    :arc(_, turn) => [turn.by]
+  }
+}
+
+// Puts a point where two curves cross, at the one crossing that fits all of the sides.
+pub data Step { point: Point, first: Curve, second: Curve, sides: List<Side> }
+
+// Returns the points that have to be constructed before this step.
+pub fn Step.needs(self) -> List<Point> {
+  var needs = @first.points() + @second.points()
+  for side in @sides { needs.append(side.points().filter(point => point != @point)) }
+  needs
+}
+
+pub fn Step.measurements(self) -> List<Text> { @first.measurements() + @second.measurements() }
