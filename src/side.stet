@@ -36,6 +36,4 @@ pub fn Kind.margin(self, first: Vec, second: Vec, third: Vec) -> F64 {
 }
 
 // A point that's on a line, give or take rounding, is on neither side of it.
-pub fn Kind.holds(self, first: Vec, second: Vec, third: Vec) -> Bool {
-  @margin(first, second, third) > rounding
-}
+pub fn is_decisive(margin: F64) -> Bool { margin > rounding }

@@ -2,7 +2,7 @@ import vectors { vec2 }
 
 // Lists what's true of a place, the origin and a point on the x axis, in that order.
 fn kinds_at(x: F64, y: F64) -> List<Kind> {
-  Kind.all.filter(kind => kind.holds(vec2(x, y), vec2(0.0, 0.0), vec2(4.0, 0.0)))
+  Kind.all.filter(kind => is_decisive(kind.margin(vec2(x, y), vec2(0.0, 0.0), vec2(4.0, 0.0))))
 }
 
 expect kinds_at(1, 1) == [:left, :acute]

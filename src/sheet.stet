@@ -1,0 +1,131 @@
+// The points that have been drawn so far, and how one more step is drawn from them.
+import vectors { vec2 }
+import ./geometry { Miss, Shape, Vec, distance, rounding }
+import ./measurement { Measurements, Point, Wall, opening }
+import ./program { Start }
+import ./side { Side, is_decisive }
+import ./step { Curve, Step, Turn }
+
+pub type Sheet {
+  pub readonly places: Map<Point, Vec>,
+  reach: F64,  // How far the drawing extends from its origin.
+}
+
+// Why a step doesn't give a place.
+pub type Trouble =
+  | miss(Miss)
+  | ambiguous(Vec, Vec)
+  | wrong_side(broken: List<Side>)
+  | only_at_own_point   // The curves meet only at a point that one of them was drawn through.
+  | no_direction(Wall)  // Its ends were drawn in the same place.
+
+// `angle` is in degrees. The shallower it is, the farther a small error moves the place.
+pub data Crossing { place: Vec, angle: F64 }
+
+pub fn Sheet.new(start: Start, measurements: Measurements) -> Sheet {
+  length = length_of(start.by, measurements)
+  places = Map.of_pairs([(start.wall.from, vec2(0.0, 0.0)), (start.wall.to, vec2(length, 0.0))])
+  Sheet { places, reach: length }
+}
+
+pub fn Sheet.has(self, point: Point) -> Bool { @places.has(point) }
+
+pub fn Sheet.at(self, point: Point) -> Vec { @places[point] }
+
+pub fn Sheet.put(edit self, point: Point, place: Vec) {
+  @places[point] = place
+  @reach = max(@reach, place.length())
+}
+
+fn Sheet.coincide(self, a: Vec, b: Vec) -> Bool { distance(a, b) <= rounding * @reach }
+
+// Returns a vector of length 1, or none if the wall's ends are in one place.
+pub fn Sheet.direction(self, wall: Wall) -> Vec? {
+  (from, to) = (@at(wall.from), @at(wall.to))
+  if @coincide(from, to) { none } else { (to - from) / distance(from, to) }
+}
+
+// Finds where a step puts its point.
+pub fn Sheet.locate(self, step: Step, measurements: Measurements) -> Crossing {
+  (first, second) = (@shape(step.first, measurements), @shape(step.second, measurements))
+  crossings = geometry.crossings(first, second) catch miss { fail Trouble.miss(miss) }
+  place = @choose(step, crossings)
+  Crossing { place, angle: geometry.crossing_angle(first, second, place) }
+}
+
+fn Sheet.choose(self, step: Step, crossings: [Vec]) -> Vec {
+  fitting = crossings.filter(place => @fits(step, place))
+  if fitting.size == 0 { fail @why_none_fits(step, crossings) }
+  if fitting.size > 1 { fail Trouble.ambiguous(fitting[0], fitting[1]) }
+  fitting[0]
+}
+
+fn Sheet.fits(self, step: Step, place: Vec) -> Bool {
+  not @is_own_point(step, place) and step.sides.all(side => @holds(side, step.point, place))
+}
+
+// A line or an arc comes from the direction between the new point and one that it passes through.
+// The two would have no direction if they were in the same place, so that's not a solution.
+fn Sheet.is_own_point(self, step: Step, place: Vec) -> Bool {
+  @passes_through(step.first, place) or @passes_through(step.second, place)
+}
+
+fn Sheet.passes_through(self, curve: Curve, place: Vec) -> Bool {
+  match curve {
+    :circle(_, _) => false
+    :line(through, _, _) => @coincide(@at(through), place)
+    :arc(chord, _) => @coincide(@at(chord.from), place) or @coincide(@at(chord.to), place)
+  }
+}
+
+fn Sheet.why_none_fits(self, step: Step, crossings: [Vec]) -> Trouble {
+  places = crossings.filter(place => not @is_own_point(step, place))
+  if places.is_empty() { return :only_at_own_point }
+  :wrong_side(step.sides.filter(side => places.any(place => not @holds(side, step.point, place))))
+}
+
+fn Sheet.holds(self, side: Side, point: Point, place: Vec) -> Bool {
+  is_decisive(@margin(side, point, place))
+}
+
+// Returns how plainly a side would hold if `point` were put at `place`.
+pub fn Sheet.margin(self, side: Side, point: Point, place: Vec) -> F64 {
+  side.kind.margin(
+    if side.first == point { place } else { @at(side.first) },
+    if side.second == point { place } else { @at(side.second) },
+    if side.third == point { place } else { @at(side.third) },
+  )
+}
+
+fn Sheet.shape(self, curve: Curve, measurements: Measurements) -> Shape {
+  match curve {
+    :circle(center, radius) => :circle(@at(center), length_of(radius, measurements))
+    :line(through, along, turns) => {
+      var direction = @direction(along) else fail Trouble.no_direction(along)
+      for turn in turns { direction = direction.rotate(rotation(turn, measurements)) }
+      :line(@at(through), direction)
+    }
+    :arc(chord, turn) => {
+      if @direction(chord) is none { fail Trouble.no_direction(chord) }
+      geometry.circle_seeing(@at(chord.from), @at(chord.to), rotation(turn, measurements))
+    }
+  }
+}
+
+fn length_of(name: Str, measurements: Measurements) -> F64 {
+  :distance(_, _, length) = measurements[name] else panic("a program's radii are distances")
+  length
+}
+
+// Returns the cosine and the sine of a turn.
+fn rotation(turn: Turn, measurements: Measurements) -> Vec {
+  match turn.way {
+    :straight => vec2(1.0, 0.0)
+    :square => vec2(0.0, 1.0)
+    :left | :right => {
+      :angle(_, _, _, degrees) = measurements[turn.by] else panic("a program turns by angles")
+      radians = opening(degrees).to_radians()
+      vec2(radians.cos(), if turn.way == :left { radians.sin() } else { -radians.sin() })
+    }
+  }
+}
