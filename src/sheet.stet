@@ -29,6 +29,7 @@ pub fn Sheet.new(start: Start, measurements: Measurements) -> Sheet {
 }
 
 pub fn Sheet.has(self, point: Point) -> Bool { @places.has(point) }
+pub fn Sheet.has_all(self, points: [Point]) -> Bool { points.all(point => @has(point)) }
 
 pub fn Sheet.at(self, point: Point) -> Vec { @places[point] }
 

@@ -1,0 +1,76 @@
+// Finds an order in which a plan's points can be constructed. Each step is tried on the plan's own
+// values before it's accepted, and the one that gives the clearest crossing goes first.
+import ./measurement { Point, Wall }
+import ./plan { Plan }
+import ./program { Program, Start }
+import ./sheet { Crossing, Sheet }
+import ./step { Step }
+import ./survey { Survey }
+
+// Without a distance there's nothing to start from, so none of these points can be fixed.
+pub data NoDistance { points: List<Point> }
+
+// Curves that cross at this many degrees or more are all good enough.
+const clear_angle = 30
+
+type Attempt { program: Program, sheet: Sheet }
+
+// Where a construction starts decides how far it gets, so this tries each distance until one of
+// them fixes every point, and otherwise keeps the one that fixed the most.
+pub fn compile(plan: Plan) -> Program {
+  survey = Survey(plan)
+  point_count = plan.points().size
+  var best: Attempt? = none, starts = starts_of(plan)
+  while starts.first() is some(start) {
+    attempt = construct(plan, survey, start)
+
+    // A start within what was just constructed could only reach the same points.
+    starts.retain(other => not attempt.sheet.has_all([other.wall.from, other.wall.to]))
+    if attempt.sheet.places.size == point_count { starts.clear() }
+    if best is not some(earlier) or attempt.program.steps.size > earlier.program.steps.size {
+      best = attempt
+    }
+  }
+
+  chosen = best else fail NoDistance { points: plan.points() }
+  chosen.program
+}
+
+fn starts_of(plan: Plan) -> List<Start> {
+  plan.measurements.filter_map((name, measurement) => {
+    :distance(from, to, _) = measurement else return none
+    Start { wall: Wall { from, to }, by: name }
+  })
+}
+
+fn construct(plan: Plan, survey: Survey, start: Start) -> Attempt {
+  var program = Program(plan.measurements, start) catch _ { panic("a start is a distance") }
+  var sheet = Sheet(start, plan.measurements)
+  while best_step(plan, survey, sheet) is some(choice) {
+    program.add(choice.step) catch _ { panic("a survey offers only steps that can be taken") }
+    sheet.put(choice.step.point, choice.crossing.place)
+  }
+
+  Attempt { program, sheet }
+}
+
+data Choice { step: Step, crossing: Crossing }
+
+// Among clear crossings, the one that rests on the fewest measurements gathers the least error.
+fn Choice.merit(self) -> (Int, Int, Int) {
+  degrees = @crossing.angle.round().to_int() else panic("a crossing's angle is from 0 to 90")
+  (min(degrees, clear_angle), -@step.measurements().size, degrees)
+}
+
+fn best_step(plan: Plan, survey: Survey, sheet: Sheet) -> Choice? {
+  var best: Choice? = none
+  for point, curves in survey.curves(sheet) {
+    for step in survey.steps(point, curves, sheet) {
+      crossing = sheet.locate(step, plan.measurements) catch _ { continue }
+      choice = Choice { step, crossing }
+      if best is not some(earlier) or choice.merit() > earlier.merit() { best = choice }
+    }
+  }
+
+  best
+}
