@@ -1,5 +1,6 @@
 // Finds an order in which a plan's points can be constructed. Each step is tried on the plan's own
 // values before it's accepted, and the one that gives the clearest crossing goes first.
+import ./diagnosis
 import ./measurement { Point, Wall }
 import ./plan { Plan }
 import ./program { Program, Start }
@@ -32,8 +33,10 @@ pub fn compile(plan: Plan) -> Program {
     }
   }
 
-  chosen = best else fail NoDistance { points: plan.points() }
-  chosen.program
+  Attempt { program, sheet } = best else fail NoDistance { points: plan.points() }
+  var finished = program
+  finished.unfixed = diagnosis.unfixed_points(plan, survey, program, sheet)
+  finished
 }
 
 fn starts_of(plan: Plan) -> List<Start> {

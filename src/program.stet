@@ -11,6 +11,7 @@ pub type Program {
   pub readonly start: Start,
   pub readonly steps: List<Step>,
   fixed: Set<Point>,
+  pub unfixed: Map<Point, List<Text>> = Map(),  // Why the compiler found no step for these.
 }
 
 pub type Flaw = not_yet_fixed(Point) | fixed_twice(Point) | unsuitable(measurement: Text)

@@ -8,6 +8,15 @@ pub type Kind =
   | acute  // The angle at the second point is less than 90 degrees.
   | obtuse
 
+pub fn Kind.opposite(self) -> Kind {
+  match self {
+    :left => :right
+    :right => :left
+    :acute => :obtuse
+    :obtuse => :acute
+  }
+}
+
 pub data Side { kind: Kind, first: Point, second: Point, third: Point }
 
 pub fn Side.points(self) -> List<Point> { [@first, @second, @third] }

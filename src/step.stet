@@ -46,9 +46,11 @@ pub fn Curve.measurements(self) -> List<Text> {
 // Puts a point where two curves cross, at the one crossing that fits all of the sides.
 pub data Step { point: Point, first: Curve, second: Curve, sides: List<Side> }
 
+pub fn Step.drawn_from(self) -> List<Point> { @first.points() + @second.points() }
+
 // Returns the points that have to be constructed before this step.
 pub fn Step.needs(self) -> List<Point> {
-  var needs = @first.points() + @second.points()
+  var needs = @drawn_from()
   for side in @sides { needs.append(side.points().filter(point => point != @point)) }
   needs
 }

@@ -1,0 +1,41 @@
+// Traces a step that fails back to the measurements responsible.
+import ./measurement { Point }
+import ./program { Program }
+import ./side { Side }
+import ./step { Step }
+
+// A side that's stated the wrong way round folds a figure over, so sides can be at fault too.
+pub data Suspects { measurements: List<Text>, sides: List<Side> }
+
+// Returns a step's own measurements, and whatever set `points` in relation to each other.
+pub fn suspects(program: Program, step: Step, points: [Point]) -> Suspects {
+  var names = Set.of(step.measurements()), figure = Set.of(points), sides = List<Side>()
+
+  // Going backward, each point of the figure is replaced by those that it was drawn from. Where the
+  // whole figure lies doesn't matter, so this ends when it's one point, or two at a known distance.
+  for earlier in reverse program.steps {
+    if figure.size <= 1 { break }
+    if not figure.has(earlier.point) { continue }
+
+    _ = figure.swap_remove(earlier.point)
+    if figure.size == 1 and radius_from(earlier, figure.keys()[0]) is some(radius) {
+      names.add(radius)
+      break
+    }
+
+    names.extend(earlier.measurements())
+    sides.extend(earlier.sides)
+    figure.extend(earlier.drawn_from())
+  }
+
+  if figure.size > 1 { names.add(program.start.by) }
+  Suspects { measurements: names.keys(), sides }
+}
+
+fn radius_from(step: Step, point: Point) -> Text? {
+  for curve in [step.first, step.second] {
+    if curve is :circle(center, radius) and center == point { return radius }
+  }
+
+  none
+}

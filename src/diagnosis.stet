@@ -1,0 +1,62 @@
+// Names the points that the compiler couldn't fix, and says what's in the way of each.
+import ./explain
+import ./measurement { Point }
+import ./plan { Plan }
+import ./program { Program }
+import ./sheet { Sheet, Trouble }
+import ./step { Curve, Step }
+import ./survey { Survey }
+
+pub fn unfixed_points(
+  plan: Plan,
+  survey: Survey,
+  program: Program,
+  sheet: Sheet,
+) -> Map<Point, List<Text>> {
+  offered = survey.curves(sheet)
+  var unfixed = Map<Point, List<Text>>()
+  for point in plan.points() {
+    if program.fixes(point) { continue }
+
+    curves: List<Curve> = offered.get(point) else []
+    unfixed[point] = match curves {
+      [] => ["no line or circle leads to it from the points that are fixed"]
+      [only] => ["it lies on {explain.describe(only)}, but needs a second line or circle"]
+      else => troubles(survey.steps(point, curves, sheet), program, sheet)
+    }
+  }
+
+  unfixed
+}
+
+// A point with many curves has very many pairs of them, so one pair stands for each kind of
+// trouble.
+fn troubles(steps: [Step], program: Program, sheet: Sheet) -> List<Text> {
+  var reasons = Map<Complaint, Text>()
+  for step in steps {
+    _ = sheet.locate(step, program.measurements) catch trouble {
+      kind = complaint(trouble)
+      if not reasons.has(kind) {
+        reasons[kind] = explain.trouble_with(step, trouble, program, sheet)
+      }
+
+      continue
+    }
+
+    panic("the compiler stops only when no step is left")
+  }
+
+  if reasons.size > 1 { reasons.retain((kind, _) => kind != :says_too_little) }
+  reasons.values()
+}
+
+type Complaint = fail_to_meet | ambiguous | wrong_side | says_too_little
+
+fn complaint(trouble: Trouble) -> Complaint {
+  match trouble {
+    :miss(:apart(_) | :nested(_) | :parallel | :out_of_range) => :fail_to_meet
+    :ambiguous(_, _) => :ambiguous
+    :wrong_side(_) => :wrong_side
+    :miss(:same_shape) | :only_at_own_point | :no_direction(_) => :says_too_little
+  }
+}

@@ -1,0 +1,50 @@
+import ./compiler { compile }
+import ./plan { read_plan }
+
+// A plan's lines are separated by semicolons here.
+fn reasons(lines: Str) -> List<Text> {
+  unfixed = compile(read_plan(lines.replace(";", "\n"))).unfixed
+  unfixed.map((point, texts) => "{point}: {texts.join(" / ")}")
+}
+
+const triangle = "distance A B 4; distance A C 5; distance B C 3"
+
+test "a point with too few measurements is named, even if only a side mentions it" {
+  expect reasons("distance A B 4; distance B C 3; Z left of A B") == [
+    "C: it lies on the circle around B, but needs a second line or circle",
+    "Z: no line or circle leads to it from the points that are fixed",
+  ]
+}
+
+test "a point with two places comes with the side to state" {
+  expect reasons(triangle) == [
+    "C: the circle around A and the circle around B cross in two places, 6.000 m apart; "
+      + "state `C left of A B` or `C right of A B`",
+  ]
+}
+
+test "circles that fail to meet come with the three distances that clash" {
+  expect reasons("{triangle}; C left of A B; distance A D 1; distance C D 2") == [
+    "D: the circle around A and the circle around C fail to meet by 2.000 m; "
+      + "responsible: A-D = 1, C-D = 2, A-C = 5",
+  ]
+  expect reasons("distance A B 1; distance A C 5; distance B C 3") == [
+    "C: the circle around A and the circle around B fail to meet by 1.000 m, as one is inside the "
+      + "other; responsible: A-C = 5, B-C = 3, A-B = 1",
+  ]
+}
+
+test "if no distance joins the centers, those that placed them are responsible" {
+  plan = "{triangle}; C left of A B; distance A D 3; distance C D 4; D left of A C; "
+    + "distance A X 2; distance B X 3; X right of A B; distance B E 1; distance D E 1"
+  expect reasons(plan) == [
+    "E: the circle around B and the circle around D fail to meet by 3.000 m; "
+      + "responsible: B-E = 1, D-E = 1, A-D = 3, C-D = 4, A-C = 5, B-C = 3, A-B = 4, "
+      + "`D left of A C`, `C left of A B`",
+  ]
+}
+
+test "sides that rule out both crossings are named" {
+  expect reasons("{triangle}; C left of A B; obtuse A C B")[0]
+    .contains("don't cross anywhere that fits `C left of A B` and `obtuse A C B`")
+}

@@ -1,0 +1,86 @@
+// Says why a step gives no place, in words that tell the architect what to do about it.
+import ./blame { Suspects }
+import ./geometry { Miss, Vec, distance }
+import ./measurement { Measurements, Point, Unit }
+import ./program { Program }
+import ./sheet { Sheet, Trouble }
+import ./side { Side, is_decisive }
+import ./step { Curve, Step }
+
+pub fn trouble_with(step: Step, trouble: Trouble, program: Program, sheet: Sheet) -> Text {
+  curves = "{describe(step.first)} and {describe(step.second)}"
+  figure = if trouble is :wrong_side(_) { step.needs() } else { step.drawn_from() }
+  suspects = describe_suspects(blame.suspects(program, step, figure), program.measurements)
+  match trouble {
+    :miss(miss) => "{curves} {describe_miss(miss)}; {suspects}"
+    :ambiguous(one, other) => {
+      "{curves} cross in two places, {gap(distance(one, other))} apart; "
+        + advice(step, one, other, sheet)
+    }
+    :wrong_side(broken) => {
+      "{curves} don't cross anywhere that fits {broken.map(quoted).join(" and ")}; {suspects}"
+    }
+    :only_at_own_point => "{curves} meet only at a point that they were drawn from; {suspects}"
+    :no_direction(wall) => {
+      "{wall.from} and {wall.to} fall in the same place, so they give no direction; {suspects}"
+    }
+  }
+}
+
+pub fn describe(curve: Curve) -> Text {
+  match curve {
+    :circle(center, _) => "the circle around {center}"
+    :line(through, _, _) => "the line through {through}"
+    :arc(chord, _) => "the circle through {chord.from} and {chord.to}"
+  }
+}
+
+fn describe_miss(miss: Miss) -> Text {
+  match miss {
+    :apart(amount) => "fail to meet by {gap(amount)}"
+    :nested(amount) => "fail to meet by {gap(amount)}, as one is inside the other"
+    :parallel => "are parallel"
+    :same_shape => "coincide"
+    :out_of_range => "are too large to work with"
+  }
+}
+
+fn gap(amount: F64) -> Text {
+  if amount < 0.0005 { "less than 0.001 m" } else { Unit.meters.show(amount) }
+}
+
+fn quoted(side: Side) -> Text { "`{side.written()}`" }
+
+fn describe_suspects(suspects: Suspects, measurements: Measurements) -> Text {
+  entries = suspects.measurements.map(name => match measurements[name].value() {
+    some(value) => "{name} = {value.without_exponent()}"
+    none => name
+  })
+  "responsible: {(entries + suspects.sides.map(quoted)).join(", ")}"
+}
+
+// Suggests the pair of sides that tells two crossings apart most plainly.
+fn advice(step: Step, one: Vec, other: Vec, sheet: Sheet) -> Text {
+  point = step.point
+  landmarks = Set.of(step.drawn_from()).keys().sorted()
+  var choices = List<Side>()
+  for index, to in landmarks {
+    for from in landmarks[..index] {
+      choices.push(Side { kind: :left, first: point, second: from, third: to })
+      choices.push(Side { kind: :acute, first: from, second: point, third: to })
+      choices.push(Side { kind: :acute, first: point, second: from, third: to })
+      choices.push(Side { kind: :acute, first: from, second: to, third: point })
+    }
+  }
+
+  choices.retain(side => is_decisive(contrast(side, point, one, other, sheet)))
+  best = choices.max_by(side => contrast(side, point, one, other, sheet))
+    else return "state a side that only one of them fits"
+  "state {quoted(best)} or {quoted(Side { ..best, kind: best.kind.opposite() })}"
+}
+
+// This is positive only if the side holds at one place, and its opposite at the other.
+fn contrast(side: Side, point: Point, one: Vec, other: Vec, sheet: Sheet) -> F64 {
+  (here, there) = (sheet.margin(side, point, one), sheet.margin(side, point, other))
+  max(min(here, -there), min(-here, there))
+}
