@@ -56,6 +56,7 @@ fn describe_suspects(suspects: Suspects, measurements: Measurements) -> Text {
     some(value) => "{name} = {value.without_exponent()}"
     none => name
   })
+
   "responsible: {(entries + suspects.sides.map(quoted)).join(", ")}"
 }
 

@@ -8,7 +8,10 @@ pub type Point = Text
 pub data Wall { from: Point, to: Point }
 
 pub fn Wall.has(self, point: Str) -> Bool { point == @from or point == @to }
-pub fn Wall.other_end(self, point: Str) -> Point { if point == @from { @to } else { @from } }
+
+pub fn Wall.other_end(self, point: Str) -> Point {
+  if point == @from { @to } else { @from }
+}
 
 // In meters. Beyond this range, a length's square doesn't fit in a float.
 pub type Length = F64 where 1e-150 <= it <= 1e150
@@ -35,11 +38,14 @@ pub table Unit | symbol: Str | places: u8 {
   degrees      | "°"         | 2
 }
 
-pub fn Unit.show(self, amount: F64) -> Text {
+// An amount that rounds to zero has no sign.
+pub fn Unit.digits(self, amount: F64) -> Text {
   digits = amount.abs().to_fixed(Int(@places))
   is_negative = amount < 0 and digits.bytes.any(digit => digit is '1'..='9')
-  "{if is_negative { "-" } else { "" }}{digits}{@symbol}"
+  if is_negative { "-{digits}" } else { digits }
 }
+
+pub fn Unit.show(self, amount: F64) -> Text { "{@digits(amount)}{@symbol}" }
 
 pub fn Measurement.points(self) -> List<Point> {
   match self {

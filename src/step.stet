@@ -6,7 +6,7 @@ import ./side { Side }
 pub type Way =
   | left  // by an angle, counterclockwise
   | right
-  | square  // by a right angle
+  | square    // by a right angle
   | straight  // not at all
 
 pub data Turn { way: Way, by: Text }

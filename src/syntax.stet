@@ -7,16 +7,16 @@ pub data Mistake { message: Text }
 pub data BadLine { number: Int, message: Text }
 
 // These begin a line of a plan, so a point can't have one as its name.
-table Keyword | word: Str        | form: Str {
-  distance    | "distance"       | "distance A B 4.20"
-  angle       | "angle"          | "angle A B C 97.5"
-  right_angle | "right-angle"    | "right-angle A B C"
-  parallel    | "parallel"       | "parallel A B C D"
+table Keyword   | word: Str       | form: Str {
+  distance      | "distance"      | "distance A B 4.20"
+  angle         | "angle"         | "angle A B C 97.5"
+  right_angle   | "right-angle"   | "right-angle A B C"
+  parallel      | "parallel"      | "parallel A B C D"
   perpendicular | "perpendicular" | "perpendicular A B C D"
-  aligned     | "aligned"        | "aligned A B C"
-  acute       | "acute"          | "acute A B C"
-  obtuse      | "obtuse"         | "obtuse A B C"
-  base        | "base"           | "base A B"
+  aligned       | "aligned"       | "aligned A B C"
+  acute         | "acute"         | "acute A B C"
+  obtuse        | "obtuse"        | "obtuse A B C"
+  base          | "base"          | "base A B"
 }
 
 fn keyword(word: Str) -> Keyword? { Keyword.all.first_where(known => known.word == word) }
@@ -30,7 +30,8 @@ pub data Line { number: Int, words: List<Text> }
 pub fn split_lines(text: Str) -> List<Line> {
   var lines = List<Line>()
   for index, line in unicode.nfc(text.trim_prefix("\u{feff}")).lines() {
-    words: List<Text> = unicode.split_where(line.cut('#').0, c => c.is_space())
+    words: List<Text> = unicode
+      .split_where(line.cut('#').0, c => c.is_space())
       .filter(word => not word.is_empty())
       .map(word => "{word}")
     if not words.is_empty() { lines.push(Line { number: index + 1, words }) }
@@ -40,8 +41,8 @@ pub fn split_lines(text: Str) -> List<Line> {
 }
 
 pub fn read_name(word: Str) -> Text {
-  is_name = not word.is_empty()
-    and word.chars.all(c => unicode.is_letter(c) or c is '0'..='9' | '_' | '\'')
+  is_name =
+    not word.is_empty() and word.chars.all(c => unicode.is_letter(c) or c is '0'..='9' | '_' | '\'')
   if not is_name {
     fail Mistake { message: "`{word}` isn't a name, which has only letters, digits, _ and '" }
   }
@@ -87,7 +88,10 @@ pub fn read_length(word: Str) -> Length {
 
 pub fn read_angle(word: Str) -> Angle {
   number = read_number(word.trim_suffix("°"))
-  if number == 180 { fail Mistake { message: "for a straight angle, write `aligned A B C`" } }
+  if number == 180 {
+    fail Mistake { message: "for a straight angle, write `aligned A B C`" }
+  }
+
   Angle.of(number) else fail Mistake { message: "an angle has to be between 0 and 360 degrees" }
 }
 

@@ -1,0 +1,104 @@
+// Lays out a drawing for the architect to read.
+import unicode
+import ./drawing { Drawing, Finding, Tolerance }
+import ./measurement { Point, Unit }
+import ./program { Program }
+
+// Where curves cross at less than this, an error of 1 cm moves their point by more than 10 cm.
+const shallow_degrees = 5
+
+pub fn report(program: Program, drawing: Drawing, tolerance: Tolerance) -> Text {
+  sections = [
+    points(program, drawing),
+    section("Not fixed", unfixed_lines(drawing.unfixed)),
+    section("Sensitive to small errors", shallow_lines(drawing)),
+    checks(program, drawing, tolerance),
+    strained(program, drawing, tolerance),
+  ]
+  sections.filter(text => not text.is_empty()).join("\n")
+}
+
+fn section(title: Str, lines: [Text]) -> Text {
+  if lines.is_empty() { "" } else { "{title}\n{lines.map(line => "  {line}\n").join("")}" }
+}
+
+// The first column holds names, and the next three hold numbers.
+fn table_lines(rows: [List<Text>]) -> List<Text> {
+  unicode.format_table(rows, [:left, :right, :right, :right]).lines().map(line => "{line}")
+}
+
+fn points(program: Program, drawing: Drawing) -> Text {
+  base = program.start.wall
+  var rows: List<List<Text>> = [["point", "x", "y"]]
+  for point in drawing.sheet.places.keys().sorted() {
+    place = drawing.sheet.at(point)
+    rows.push([point, Unit.meters.digits(place.x), Unit.meters.digits(place.y)])
+  }
+
+  title = "Points, in meters, with {base.from} at the origin and {base.to} on the x axis"
+  section(title, table_lines(rows))
+}
+
+pub fn unfixed_lines(unfixed: Map<Point, List<Text>>) -> List<Text> {
+  var lines = List<Text>()
+  for point, reasons in unfixed { lines.append(reasons.map(reason => "{point}: {reason}")) }
+  lines
+}
+
+fn shallow_lines(drawing: Drawing) -> List<Text> {
+  drawing.crossing_angles.filter_map((point, angle) => {
+    if angle >= shallow_degrees { return none }
+    "{point}: its lines or circles meet at only {Unit.degrees.show(angle)}"
+  })
+}
+
+fn checks(program: Program, drawing: Drawing, tolerance: Tolerance) -> Text {
+  names = program.checks()
+  if names.is_empty() {
+    return "No measurement is spare, so nothing checks the drawing.\n"
+  }
+
+  allowed = "{tolerance.meters.without_exponent()} m and {tolerance.degrees.without_exponent()}°"
+  section("Checks, allowing {allowed}", finding_lines(names, program, drawing, tolerance))
+}
+
+// A measurement that a step uses nearly always holds exactly, and is shown only if it doesn't.
+fn strained(program: Program, drawing: Drawing, tolerance: Tolerance) -> Text {
+  spare = Set.of(program.checks())
+  names = program.measurements.keys().filter(name => {
+    finding = drawing.examine(program.measurements[name])
+    not spare.has(name)
+      and finding is not :missing_point(_)
+      and not finding.is_within(Tolerance { meters: 0, degrees: 0 })
+  })
+
+  if names.is_empty() { return "" }
+  section("Used, but not exact in the drawing", finding_lines(names, program, drawing, tolerance))
+}
+
+fn finding_lines(
+  names: [Text],
+  program: Program,
+  drawing: Drawing,
+  tolerance: Tolerance,
+) -> List<Text> {
+  var rows: List<List<Text>> = [["measurement", "stated", "drawn", "off by"]]
+  for name in names {
+    rows.push([name] + cells(drawing.examine(program.measurements[name]), tolerance))
+  }
+
+  table_lines(rows)
+}
+
+fn cells(finding: Finding, tolerance: Tolerance) -> List<Text> {
+  match finding {
+    :missing_point(point) => ["-", "-", "-", "not checked, as {point} isn't fixed"]
+    :no_direction => ["-", "-", "-", "DISAGREES, as two of its points are in one place"]
+    :compared(comparison) => [
+      comparison.unit.show(comparison.stated),
+      comparison.unit.show(comparison.drawn),
+      comparison.unit.show(comparison.difference()),
+      if finding.is_within(tolerance) { "ok" } else { "DISAGREES" },
+    ]
+  }
+}
