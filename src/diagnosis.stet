@@ -1,4 +1,5 @@
 // Names the points that the compiler couldn't fix, and says what's in the way of each.
+import ./directions { way_of_angle }
 import ./explain
 import ./measurement { Point }
 import ./plan { Plan }
@@ -23,6 +24,18 @@ pub fn unfixed_points(
       [] => ["no line or circle leads to it from the points that are fixed"]
       [only] => ["it lies on {explain.describe(only)}, but needs a second line or circle"]
       else => troubles(survey.steps(point, curves, sheet), program, sheet)
+    }
+  }
+
+  for name, measurement in plan.measurements {
+    :angle(from, corner, to, _) = measurement else continue
+    if way_of_angle(from, corner, to, plan.sides) is not none { continue }
+    for point in measurement.points() {
+      edit reasons = unfixed.get(point) else continue
+      reasons.push(
+        "the angle {name} could open either way; "
+          + "state `{to} left of {from} {corner}` or `{to} right of {from} {corner}`"
+      )
     }
   }
 

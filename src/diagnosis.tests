@@ -48,3 +48,22 @@ test "sides that rule out both crossings are named" {
   expect reasons("{triangle}; C left of A B; obtuse A C B")[0]
     .contains("don't cross anywhere that fits `C left of A B` and `obtuse A C B`")
 }
+
+test "an angle that could open either way comes with the side to state" {
+  expect reasons("distance A B 4; distance B C 3; angle A B C 100") == [
+    "C: it lies on the circle around B, but needs a second line or circle / "
+      + "the angle A-B-C could open either way; state `C left of A B` or `C right of A B`",
+  ]
+}
+
+test "a circle that falls short of a line comes with the angle and the distances" {
+  expect reasons("distance A B 4; distance A C 3; right-angle A B C") == [
+    "C: the circle around A and the line through B fail to meet by 1.000 m; "
+      + "responsible: A-C = 3, right-angle-A-B-C, A-B = 4",
+  ]
+}
+
+test "two crossings on the same side of a wall are told apart by an angle" {
+  expect reasons("distance A B 4; distance A C 3; angle A B C 30; C left of A B")[0]
+    .ends_with("state `acute A C B` or `obtuse A C B`")
+}

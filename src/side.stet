@@ -21,6 +21,21 @@ pub data Side { kind: Kind, first: Point, second: Point, third: Point }
 
 pub fn Side.points(self) -> List<Point> { [@first, @second, @third] }
 
+// Returns whether this side puts `point` on the left of the line from `from` to `to`, or none if it
+// doesn't say. `C left of A B` also says `A left of B C`, `C right of B A`, and so on.
+pub fn Side.puts_left(self, point: Point, from: Point, to: Point) -> Bool? {
+  if @kind is :acute | :obtuse { return none }
+  if @is_rotation_of(point, from, to) { return @kind == :left }
+  if @is_rotation_of(point, to, from) { return @kind == :right }
+  none
+}
+
+fn Side.is_rotation_of(self, a: Point, b: Point, c: Point) -> Bool {
+  (@first == a and @second == b and @third == c)
+    or (@first == b and @second == c and @third == a)
+    or (@first == c and @second == a and @third == b)
+}
+
 // Returns the side as it's written in a plan.
 pub fn Side.written(self) -> Text {
   match @kind {

@@ -9,6 +9,14 @@ pub type Way =
   | square    // by a right angle
   | straight  // not at all
 
+pub fn Way.undone(self) -> Way {
+  match self {
+    :left => :right
+    :right => :left
+    :square | :straight => self
+  }
+}
+
 pub data Turn { way: Way, by: Text }
 
 pub fn Way.suits(self, measurement: Measurement) -> Bool {
