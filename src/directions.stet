@@ -12,7 +12,14 @@ type Straight { points: List<Point>, alignment: Text? = none, links: List<Link> 
 // There's no turn between straights that share two points, since they're the same line.
 type Link { to: Int, turn: Turn? }
 
-pub type Directions { straights: List<Straight> = [], walls: Map<List<Point>, Int> = Map() }
+// At `point`, the line to the chord's start turns into the line to its end.
+type Corner { point: Point, chord: Wall, turn: Turn }
+
+pub type Directions {
+  corners: List<Corner> = [],
+  straights: List<Straight> = [],
+  walls: Map<List<Point>, Int> = Map(),
+}
 
 pub fn Directions.new(plan: Plan) -> Directions {
   var directions = Directions {}
@@ -21,12 +28,13 @@ pub fn Directions.new(plan: Plan) -> Directions {
       :distance(_, _, _) => {}
       :angle(from, corner, to, _) => {
         way = way_of_angle(from, corner, to, plan.sides) else continue
-        directions.link(measurement.walls(), Turn { way, by: name })
+        directions.add_corner(from, corner, to, Turn { way, by: name })
       }
-      :right_angle(_, _, _) | :perpendicular(_, _) => {
-        directions.link(measurement.walls(), Turn { way: :square, by: name })
+      :right_angle(from, corner, to) => {
+        directions.add_corner(from, corner, to, Turn { way: :square, by: name })
       }
-      :parallel(_, _) => directions.link(measurement.walls(), Turn { way: :straight, by: name })
+      :perpendicular(one, other) => directions.link(one, other, Turn { way: :square, by: name })
+      :parallel(one, other) => directions.link(one, other, Turn { way: :straight, by: name })
       :aligned(points) => directions.straights.push(Straight { points, alignment: name })
     }
   }
@@ -45,9 +53,14 @@ pub fn way_of_angle(from: Point, corner: Point, to: Point, sides: [Side]) -> Way
   none
 }
 
-fn Directions.link(edit self, walls: [Wall], turn: Turn) {
-  first = @straight_of(walls[0])
-  second = @straight_of(walls[1])
+fn Directions.add_corner(edit self, from: Point, corner: Point, to: Point, turn: Turn) {
+  @corners.push(Corner { point: corner, chord: Wall { from, to }, turn })
+  @link(Wall { from: corner, to: from }, Wall { from: corner, to }, turn)
+}
+
+fn Directions.link(edit self, one: Wall, other: Wall, turn: Turn) {
+  first = @straight_of(one)
+  second = @straight_of(other)
   @straights[first].links.push(Link { to: second, turn })
   @straights[second].links.push(Link { to: first, turn: Turn { ..turn, way: turn.way.undone() } })
 }
@@ -75,6 +88,18 @@ fn Directions.link_alignments(edit self) {
       @straights[other].links.push(Link { to: index, turn: none })
     }
   }
+}
+
+// A corner that sees two drawn points at a known angle lies on a circle through them.
+pub fn Directions.arcs(self, sheet: Sheet) -> List<(Point, Curve)> {
+  var arcs = List<(Point, Curve)>()
+  for corner in @corners {
+    if not sheet.has(corner.point) and sheet.has(corner.chord.from) and sheet.has(corner.chord.to) {
+      arcs.push((corner.point, :arc(corner.chord, corner.turn)))
+    }
+  }
+
+  arcs
 }
 
 // How a straight's direction is known: from two of its own points, or from another straight.

@@ -35,6 +35,17 @@ test "a direction passes through walls that aren't drawn yet" {
   expect place_of("C", "{corners}; distance A D 3; D left of A B") == "4.000 3.000"
 }
 
+test "an angle at the new point puts it on a circle" {
+  expect place_of("C", "right-angle A C B; distance A C 2; C left of A B") == "1.000 1.732"
+  expect place_of("C", "angle A C B 45; right-angle A B C; C right of A B") == "4.000 -4.000"
+}
+
+test "a point is fixed by the angles at which it sees three corners" {
+  corner = "distance B C 4; right-angle A B C; C left of A B"
+  sights = "angle A P B 90; angle B P C 90; P left of A B; P left of B C"
+  expect place_of("P", "{corner}; {sights}") == "2.000 2.000"
+}
+
 test "aligned points keep their order" {
   door = "aligned A M N B; distance B N 1; distance M N 0.8"
   expect place_of("M", door) == "2.200 0.000"

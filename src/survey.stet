@@ -40,7 +40,10 @@ pub fn Survey.curves(self, sheet: Sheet) -> Map<Point, List<Curve>> {
     }
   }
 
-  for (point, line) in @directions.lines(sheet) { curves.get_or_insert(point, []).push(line) }
+  for (point, curve) in @directions.lines(sheet) + @directions.arcs(sheet) {
+    curves.get_or_insert(point, []).push(curve)
+  }
+
   curves
 }
 
