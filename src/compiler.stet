@@ -35,15 +35,20 @@ pub fn compile(plan: Plan) -> Program {
 
   Attempt { program, sheet } = best else fail NoDistance { points: plan.points() }
   var finished = program
+  finished.base = plan.base
   finished.unfixed = diagnosis.unfixed_points(plan, survey, program, sheet)
   finished
 }
 
+// The base goes first if it was measured, since error grows with each step away from the start.
 fn starts_of(plan: Plan) -> List<Start> {
-  plan.measurements.filter_map((name, measurement) => {
+  starts = plan.measurements.filter_map((name, measurement) => {
     :distance(from, to, _) = measurement else return none
     Start { wall: Wall { from, to }, by: name }
   })
+
+  base = plan.base else return starts
+  starts.sorted_by(start => not (base.has(start.wall.from) and base.has(start.wall.to)))
 }
 
 fn construct(plan: Plan, survey: Survey, start: Start) -> Attempt {

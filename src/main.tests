@@ -66,6 +66,23 @@ test "a point that isn't fixed is named, and so is the measurement that's left" 
   })
 }
 
+test "a base sets the origin and the x axis, even if it wasn't measured" with scenarios {
+  points = """
+    Points, in meters, with C at the origin and A on the x axis
+      point      x      y
+      A      5.000  0.000
+      B      1.800  2.400
+      C      0.000  0.000
+    """
+  triangle = "distance A B 4\ndistance B C 3\nright-angle A B C\nC left of A B\n"
+  with_tool(() => {
+    expect run_command("run -", input: "{triangle}base C A").stdout.starts_with(points)
+
+    lost = run_command("run -", input: "{triangle}base A Z")
+    expect lost.exit_code == 1 and lost.stdout.starts_with("The base A Z isn't drawn as a line")
+  })
+}
+
 test "input that can't be used is refused" with scenarios {
   with_tool(() => {
     expect run_command("run x") == refusal("\"x\": no such file or folder")

@@ -11,6 +11,7 @@ pub type Program {
   pub readonly start: Start,
   pub readonly steps: List<Step>,
   fixed: Set<Point>,
+  pub base: Wall? = none,  // Where the architect wants the origin and the x axis.
   pub unfixed: Map<Point, List<Text>> = Map(),  // Why the compiler found no step for these.
 }
 

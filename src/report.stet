@@ -1,7 +1,8 @@
 // Lays out a drawing for the architect to read.
 import unicode
 import ./drawing { Drawing, Finding, Tolerance }
-import ./measurement { Point, Unit }
+import ./geometry { Vec }
+import ./measurement { Point, Unit, Wall }
 import ./program { Program }
 
 // Where curves cross at less than this, an error of 1 cm moves their point by more than 10 cm.
@@ -28,11 +29,17 @@ fn table_lines(rows: [List<Text>]) -> List<Text> {
 }
 
 fn points(program: Program, drawing: Drawing) -> Text {
-  base = program.start.wall
+  base = program.base else program.start.wall
+  if drawing.sheet.coordinates(base) is some(places) { return point_table(base, places) }
+
+  "The base {base.from} {base.to} isn't drawn as a line, so the start stands in for it.\n"
+    + point_table(program.start.wall, drawing.sheet.places)
+}
+
+fn point_table(base: Wall, places: Map<Point, Vec>) -> Text {
   var rows: List<List<Text>> = [["point", "x", "y"]]
-  for point in drawing.sheet.places.keys().sorted() {
-    place = drawing.sheet.at(point)
-    rows.push([point, Unit.meters.digits(place.x), Unit.meters.digits(place.y)])
+  for point in places.keys().sorted() {
+    rows.push([point, Unit.meters.digits(places[point].x), Unit.meters.digits(places[point].y)])
   }
 
   title = "Points, in meters, with {base.from} at the origin and {base.to} on the x axis"

@@ -46,6 +46,17 @@ pub fn Sheet.direction(self, wall: Wall) -> Vec? {
   if @coincide(from, to) { none } else { (to - from) / distance(from, to) }
 }
 
+// Returns every point's coordinates, after the sheet is moved so that `base` runs from the origin
+// along the x axis. Returns none if the base isn't drawn, or has no direction.
+pub fn Sheet.coordinates(self, base: Wall) -> Map<Point, Vec>? {
+  if not (@has(base.from) and @has(base.to)) { return none }
+
+  (origin, x_axis) = (@at(base.from), try @direction(base))
+  Map.of_pairs(@places.map((point, place) => {
+    (point, vec2(x_axis.dot(place - origin), x_axis.cross(place - origin)))
+  }))
+}
+
 // Finds where a step puts its point.
 pub fn Sheet.locate(self, step: Step, measurements: Measurements) -> Crossing {
   (first, second) = (@shape(step.first, measurements), @shape(step.second, measurements))
