@@ -3,18 +3,23 @@ import cli
 import io
 import ./compiler { NoDistance }
 import ./drawing { Tolerance }
-import ./plan
+import ./inputs
+import ./listing
+import ./measurement { Measurements }
+import ./plan { Plan }
 import ./program { Program }
 import ./report
 import ./syntax { BadLine }
 
 // Turns the measurements of a floor plan into constructions with lines and circles.
 type Command =
-  | run(file: cli.FileOrDash, Run)  // print the coordinates and the checks
+  | compile(plan: cli.FileOrDash)   // print a plan's construction program
+  | run(file: cli.FileOrDash, Run)  // print the coordinates and checks of a program or a plan
 
 type Allowance = F64 where 0 <= it and it.is_finite(), "has to be 0 or more"
 
 data Run {
+  set: List<(Text, Text)>,           // give a distance or an angle another value
   tolerance: Allowance = 0.01,       // how far a length may disagree
   angle_tolerance: Allowance = 0.5,  // how far an angle may disagree
 }
@@ -22,7 +27,9 @@ data Run {
 Command is cli.Cli
 
 Run is cli.Cli {
-  tolerance as "--tolerance METERS", angle_tolerance as "--angle-tolerance DEGREES"
+  set as "--set NAME=VALUE",
+  tolerance as "--tolerance METERS",
+  angle_tolerance as "--angle-tolerance DEGREES"
 }
 
 table Exit    | code: u8 {
@@ -37,6 +44,7 @@ type Stop { exit: Exit, message: Text }
 fn main() -> u8 {
   command = cli.read<Command>("riscar") catch e { return cli.report(e) }
   exit = match command {
+    :compile(file) => compile(file.path())
     :run(file, options) => run(file.path(), options)
   } catch stop {
     io.print_error("riscar: {stop.message}")
@@ -46,18 +54,61 @@ fn main() -> u8 {
   exit.code
 }
 
+// A program that leaves points unfixed is still printed, since it draws the rest.
+fn compile(file: Path?) -> Exit {
+  text = read_text(file)
+  if listing.is_program(text) {
+    fail Stop { exit: :bad_input, message: "that's a program already" }
+  }
+
+  program = compile_plan(read_plan(text))
+  print(listing.write_program(program))
+  for line in report.unfixed_lines(program.unfixed) { io.print_error("riscar: can't fix {line}") }
+  if program.unfixed.is_empty() { :good } else { :flawed }
+}
+
 fn run(file: Path?, options: Run) -> Exit {
-  program = compile_plan(read_text(file))
+  text = read_text(file)
+  program = if listing.is_program(text) {
+    saved_program(text, options.set)
+  } else {
+    parsed = read_plan(text)
+    compile_plan(Plan { ..parsed, measurements: with_values(parsed.measurements, options.set) })
+  }
+
   drawn = drawing.draw(program)
   tolerance = Tolerance { meters: options.tolerance, degrees: options.angle_tolerance }
   print(report.report(program, drawn, tolerance))
   if drawn.is_good(program, tolerance) { :good } else { :flawed }
 }
 
-fn compile_plan(text: Str) -> Program {
+fn saved_program(text: Str, values: [(Text, Text)]) -> Program {
+  saved = listing.read_program(text) catch e { fail bad_line(e) }
+  if not saved.unfixed.is_empty() {
+    io.print_error(
+      "riscar: this program has no step for {saved.unfixed.keys().join(", ")}, "
+        + "whatever its values; mend the plan, and compile it again"
+    )
+  }
+
+  saved.with_inputs(with_values(saved.measurements, values)) catch _ {
+    panic("a new value doesn't change what a measurement is of")
+  }
+}
+
+fn with_values(measurements: Measurements, values: [(Text, Text)]) -> Measurements {
+  inputs.with_values(measurements, values) catch e {
+    fail Stop { exit: :bad_input, message: "--set: {e.message}" }
+  }
+}
+
+fn read_plan(text: Str) -> Plan {
   parsed = plan.read_plan(text) catch e { fail bad_line(e) }
   if parsed.points().is_empty() { fail Stop { exit: :bad_input, message: "the plan is empty" } }
+  parsed
+}
 
+fn compile_plan(parsed: Plan) -> Program {
   compiler.compile(parsed) catch NoDistance { points } {
     message = "the plan has no distance to start from, so these aren't fixed: {points.join(", ")}"
     fail Stop { exit: :flawed, message }

@@ -1,5 +1,5 @@
 // These tests run the real main on a simulated machine.
-import server/scenarios { CommandResult, run_command }
+import server/scenarios { CommandResult, run_command, write_file }
 
 const room = """
   distance A B 4
@@ -83,11 +83,54 @@ test "a base sets the origin and the x axis, even if it wasn't measured" with sc
   })
 }
 
+test "a compiled program draws what its plan does, and takes other values" with scenarios {
+  with_tool(() => {
+    compiled = run_command("compile room")
+    expect compiled.exit_code == 0 and compiled.stderr == ""
+    write_file("program", compiled.stdout)
+    expect run_command("run program") == run_command("run room")
+
+    values = "--set A-B=12 --set C-D=12 --set B-C=5 --set D-A=5,0 --set A-C=13 --set B-D=13"
+    larger = run_command("run program {values}")
+    expect larger.exit_code == 0 and larger.stdout.contains("C      12.000  5.000")
+    expect run_command("compile program") == refusal("that's a program already")
+  })
+}
+
+test "values that pull circles apart are reported, and so are the points that wait" with scenarios {
+  unfixed = """
+    Not fixed
+      C: the circle around A and the circle around B fail to meet by 2.000 m, as one is inside the other; responsible: A-C = 9, B-C = 3, A-B = 4
+      D: it needs C, which couldn't be fixed
+    """
+  with_tool(() => {
+    write_file("program", run_command("compile room").stdout)
+    outcome = run_command("run program --set A-C=9")
+    expect outcome.exit_code == 1 and outcome.stdout.contains(unfixed)
+  })
+}
+
+test "compiling names the points that it can't fix, and so does the program" with scenarios {
+  reason = "C: it lies on the circle around B, but needs a second line or circle\n"
+  with_tool(() => {
+    compiled = run_command("compile -", input: "distance A B 4\ndistance B C 3")
+    expect compiled.exit_code == 1 and compiled.stderr == "riscar: can't fix {reason}"
+
+    outcome = run_command("run -", input: compiled.stdout)
+    expect outcome.exit_code == 1 and outcome.stdout.contains(reason)
+    expect outcome.stderr.starts_with("riscar: this program has no step for C")
+  })
+}
+
 test "input that can't be used is refused" with scenarios {
   with_tool(() => {
     expect run_command("run x") == refusal("\"x\": no such file or folder")
     expect run_command("run -", input: "# nothing") == refusal("the plan is empty")
     expect run_command("run -", input: "\ndistance A A 1") == refusal("line 2: A is named twice")
+    expect run_command("run room --set A-B=0") == refusal("--set: a distance has to be more than 0")
+    expect run_command("run room --set B-A=1") == refusal("--set: no measurement is named `B-A`")
+    expect run_command("run - --set r=89", input: "r: right-angle A B C")
+      == refusal("--set: `right-angle A B C` has no value to change")
     expect run_command("run room --tolerance -1").exit_code == 2
   })
 }

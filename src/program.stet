@@ -36,6 +36,15 @@ pub fn Program.add(edit self, step: Step) {
   @steps.push(step)
 }
 
+// Returns the same construction with other measurements, which have to suit its steps.
+pub fn Program.with_inputs(self, measurements: Measurements) -> Program {
+  var program = Program(measurements, @start)
+  for step in @steps { program.add(step) }
+  program.base = @base
+  program.unfixed = @unfixed
+  program
+}
+
 pub fn Program.fixes(self, point: Point) -> Bool { @fixed.has(point) }
 
 fn check_curve(measurements: Measurements, curve: Curve, point: Point) {
