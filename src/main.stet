@@ -91,7 +91,8 @@ fn saved_program(text: Str, values: [(Text, Text)]) -> Program {
     )
   }
 
-  saved.with_inputs(with_values(saved.measurements, values)) catch _ {
+  measurements = with_values(saved.measurements, values)
+  saved.with_inputs(measurements) catch _ {
     panic("a new value doesn't change what a measurement is of")
   }
 }

@@ -93,6 +93,7 @@ test "a compiled program draws what its plan does, and takes other values" with 
     values = "--set A-B=12 --set C-D=12 --set B-C=5 --set D-A=5,0 --set A-C=13 --set B-D=13"
     larger = run_command("run program {values}")
     expect larger.exit_code == 0 and larger.stdout.contains("C      12.000  5.000")
+    expect run_command("run program --set D=") == refusal("--set: no measurement is named `D`")
     expect run_command("compile program") == refusal("that's a program already")
   })
 }
