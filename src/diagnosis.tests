@@ -67,3 +67,9 @@ test "two crossings on the same side of a wall are told apart by an angle" {
   expect reasons("distance A B 4; distance A C 3; angle A B C 30; C left of A B")[0]
     .ends_with("state `acute A C B` or `obtuse A C B`")
 }
+
+test "if no side would tell two crossings apart, none is suggested" {
+  wall = "distance A B 7.2; distance A M 3.6; aligned A M B"
+  expect reasons("{wall}; angle B A P 25.35; angle M P B 71.57; P left of A B; P left of M B")[0]
+    .ends_with("no side about A, B, M tells them apart, so it needs another measurement")
+}

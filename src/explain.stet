@@ -40,7 +40,7 @@ fn describe_miss(miss: Miss) -> Text {
     :apart(amount) => "fail to meet by {gap(amount)}"
     :nested(amount) => "fail to meet by {gap(amount)}, as one is inside the other"
     :parallel => "are parallel"
-    :same_shape => "coincide"
+    :same_shape => "coincide, so it needs another line or circle"
     :out_of_range => "are too large to work with"
   }
 }
@@ -76,7 +76,7 @@ fn advice(step: Step, one: Vec, other: Vec, sheet: Sheet) -> Text {
 
   choices.retain(side => is_decisive(contrast(side, point, one, other, sheet)))
   best = choices.max_by(side => contrast(side, point, one, other, sheet))
-    else return "state a side that only one of them fits"
+    else return "no side about {landmarks.join(", ")} tells them apart, so it needs another measurement"
   "state {quoted(best)} or {quoted(Side { ..best, kind: best.kind.opposite() })}"
 }
 

@@ -1,0 +1,104 @@
+// Rooms whose corners are known, and plans that are measured from them with whole-number
+// arithmetic, which shares nothing with the code under test.
+import random { Rng }
+
+// The grid is small, so that many corners are in line, square or parallel by chance.
+pub data Room { corners: List<(Int, Int)> }
+
+pub fn random_room(edit rng: Rng) -> Room {
+  var corners = Set<(Int, Int)>()
+  (count, size) = (3 + rng.below(6), 4 + rng.below(6))
+  while corners.size < count { corners.add((rng.below(size), rng.below(size))) }
+  Room { corners: corners.keys() }
+}
+
+fn Room.arrow(self, from: Int, to: Int) -> (Int, Int) {
+  (@corners[to].0 - @corners[from].0, @corners[to].1 - @corners[from].1)
+}
+
+pub fn Room.cross(self, a: Int, b: Int, c: Int, d: Int) -> Int {
+  (u, v) = (@arrow(a, b), @arrow(c, d))
+  u.0 * v.1 - u.1 * v.0
+}
+
+pub fn Room.dot(self, a: Int, b: Int, c: Int, d: Int) -> Int {
+  (u, v) = (@arrow(a, b), @arrow(c, d))
+  u.0 * v.0 + u.1 * v.1
+}
+
+pub fn Room.length(self, a: Int, b: Int) -> F64 { F64(@dot(a, b, a, b)).sqrt() }
+
+pub fn Room.distance(self, a: Int, b: Int) -> Text { "distance {a} {b} {@length(a, b)}" }
+
+// Describes the corner at b, without saying which way it opens.
+pub fn Room.corner(self, a: Int, b: Int, c: Int) -> Text {
+  (cross, dot) = (@cross(b, a, b, c), @dot(b, a, b, c))
+  if cross == 0 {
+    if dot < 0 { return "aligned {a} {b} {c}" }
+    return if @length(b, a) < @length(b, c) { "aligned {b} {a} {c}" } else { "aligned {b} {c} {a}" }
+  }
+
+  if dot == 0 { return "right-angle {a} {b} {c}" }
+  "angle {a} {b} {c} {F64(cross.abs()).atan2(F64(dot)).to_degrees()}"
+}
+
+// The line is blank if there's nothing to say.
+pub fn Room.side(self, point: Int, from: Int, to: Int) -> Text {
+  match @cross(from, to, from, point).sign() {
+    1 => "{point} left of {from} {to}"
+    -1 => "{point} right of {from} {to}"
+    else => ""
+  }
+}
+
+fn Room.sharpness(self, a: Int, b: Int, c: Int) -> Text {
+  match @dot(b, a, b, c).sign() {
+    1 => "acute {a} {b} {c}"
+    -1 => "obtuse {a} {b} {c}"
+    else => ""
+  }
+}
+
+fn Room.walls(self, a: Int, b: Int, c: Int, d: Int) -> Text {
+  if @cross(a, b, c, d) == 0 { return "parallel {a} {b} {c} {d}" }
+  if @dot(a, b, c, d) == 0 { "perpendicular {a} {b} {c} {d}" } else { "" }
+}
+
+// Returns true statements, chosen with no thought for whether they fix the room.
+pub fn Room.haphazard_plan(self, edit rng: Rng) -> List<Text> {
+  everyone = List.filled_by(@corners.size, index => index)
+  var lines: List<Text> = [@distance(0, 1)]
+  for _ in 0..rng.below(8 * @corners.size) {
+    var p = copy everyone
+    rng.shuffle(edit p)
+    match rng.below(8) {
+      0 | 1 => lines.push(@distance(p[0], p[1]))
+      2 => lines.push(@corner(p[0], p[1], p[2]))
+      3 => lines.extend([@corner(p[0], p[1], p[2]), @side(p[2], p[0], p[1])])
+      4 => lines.push(@side(p[0], p[1], p[2]))
+      5 => lines.push(@sharpness(p[0], p[1], p[2]))
+      else => if p.size > 3 { lines.push(@walls(p[0], p[1], p[2], p[3])) }
+    }
+  }
+
+  lines
+}
+
+// Returns just enough to fix each corner from two earlier ones, in a shuffled order.
+pub fn Room.sufficient_plan(self, edit rng: Rng) -> List<Text> {
+  var lines: List<Text> = [@distance(0, 1)]
+  for point in 2..@corners.size {
+    known = rng.sample(List.filled_by(point, index => index), 2)
+    (a, b) = (known[0], known[1])
+    lines.push(@side(point, a, b))
+    match if @cross(a, b, a, point) == 0 { 0 } else { rng.below(4) } {
+      0 => lines.extend([@distance(a, point), @distance(point, b)])
+      1 => lines.extend([@corner(a, b, point), @distance(b, point)])
+      2 => lines.extend([@corner(a, b, point), @corner(b, a, point)])
+      else => lines.extend([@corner(a, b, point), @corner(a, point, b)])
+    }
+  }
+
+  rng.shuffle(edit lines)
+  lines
+}

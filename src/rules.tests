@@ -1,0 +1,153 @@
+// Tries the rules in NOTES.md on generated rooms.
+import random
+import ./blame
+import ./compiler { compile }
+import ./drawing { Drawing, Tolerance, draw }
+import ./inputs { with_values }
+import ./listing { read_program, write_program }
+import ./plan { read_plan }
+import ./program { Program }
+import ./report { report }
+import ./rooms { Room, random_room }
+
+const tight = Tolerance { meters: 1e-6, degrees: 1e-5 }
+
+fn compiled(lines: [Text]) -> Program { compile(read_plan(lines.join("\n"))) }
+
+// Each point that has a place has to be where it is in the room, as seen from the start.
+fn expect_true_places(room: Room, program: Program, drawing: Drawing, scale: F64 = 1) {
+  (from, to) = (index_of(program.start.wall.from), index_of(program.start.wall.to))
+  for point, place in drawing.sheet.places {
+    x = F64(room.dot(from, to, from, index_of(point))) / room.length(from, to)
+    y = F64(room.cross(from, to, from, index_of(point))) / room.length(from, to)
+    expect place.x.is_near(x * scale, 1e-6) and place.y.is_near(y * scale, 1e-6)
+  }
+}
+
+fn index_of(point: Str) -> Int { point.to_int() else panic("a room's corners are numbered") }
+
+test "a plan that says just enough is drawn in full" (seed: u64) {
+  var rng = random.new(seed)
+  room = random_room(edit rng)
+  program = compiled(room.sufficient_plan(edit rng))
+  drawing = draw(program)
+  expect drawing.sheet.places.size == room.corners.size and drawing.is_good(program, tight)
+  expect_true_places(room, program, drawing)
+}
+
+test "whatever was measured, each point is in its true place or is named" (seed: u64) {
+  var rng = random.new(seed)
+  room = random_room(edit rng)
+  plan = read_plan(room.haphazard_plan(edit rng).join("\n"))
+  program = compile(plan)
+  drawing = draw(program)
+  expect_true_places(room, program, drawing)
+  expect (drawing.sheet.places.keys() + drawing.unfixed.keys()).sorted() == plan.points()
+  expect drawing.unfixed.all((_, reasons) => not reasons.is_empty())
+  expect drawing.is_good(program, tight) == drawing.unfixed.is_empty()
+  expect program.measurements == plan.measurements
+}
+
+test "the order of a plan's lines makes no difference" (seed: u64) {
+  var rng = random.new(seed)
+  var lines = random_room(edit rng).haphazard_plan(edit rng)
+  before = write_program(compiled(lines))
+  rng.shuffle(edit lines)
+  expect write_program(compiled(lines)) == before
+}
+
+test "a saved program is the same program, and draws a larger room from its values" (seed: u64) {
+  var rng = random.new(seed)
+  room = random_room(edit rng)
+  program = compiled(room.haphazard_plan(edit rng))
+  saved = read_program(write_program(program))
+  expect saved == program
+
+  values = saved.measurements.filter_map((name, measurement) => {
+    :distance(_, _, length) = measurement else return none
+    (name, "{length * 3}")
+  })
+
+  drawing = draw(saved.with_inputs(with_values(saved.measurements, values)))
+  expect drawing.sheet.places.size == program.steps.size + 2
+  expect_true_places(room, program, drawing, scale: 3)
+}
+
+test "a spare distance that's wrong is never passed" (seed: u64) {
+  var rng = random.new(seed)
+  room = random_room(edit rng)
+  last = room.corners.size - 1
+  twice = [room.distance(0, last), "distance 0 {last} {room.length(0, last) + 0.03}"]
+  program = compiled(room.sufficient_plan(edit rng) + twice)
+  expect not draw(program).is_good(program, Tolerance { meters: 0.01, degrees: 0.5 })
+}
+
+test "either of the sides that are suggested fixes its point" (seed: u64) {
+  var rng = random.new(seed)
+  lines = random_room(edit rng).haphazard_plan(edit rng)
+  for point, reasons in compiled(lines).unfixed {
+    reason = reasons.first_where(text => text.contains("two places")) else continue
+    if reason.ends_with("so it needs another measurement") { continue }
+    side = reason.split('`').get(each(1, 3)) else panic("two sides are suggested")
+    expect compiled(lines + ["{side}"]).fixes(point)
+    return
+  }
+}
+
+// Returns by how much the curves of a step fail to meet, if it gets that far and they do.
+fn gap_at(program: Program, index: Int) -> F64? {
+  (sheet, step) = (draw(program).sheet, program.steps[index])
+  if not sheet.has_all(step.needs()) { return none }
+  _ = sheet.locate(step, program.measurements) catch trouble {
+    return if trouble is :miss(:apart(gap) | :nested(gap)) { gap } else { none }
+  }
+
+  none
+}
+
+fn scaled(program: Program, name: Text, factor: F64) -> Program {
+  value = program.measurements[name].value() else return program
+  program.with_inputs(with_values(program.measurements, [(name, "{value * factor}")]))
+}
+
+test "only the measurements that are blamed can close a gap" (seed: u64) {
+  var rng = random.new(seed)
+  sound = compiled(random_room(edit rng).sufficient_plan(edit rng))
+  spoiled = rng.choice(sound.measurements.keys()) else return
+  program = scaled(sound, spoiled, 0.31)
+  for index, step in program.steps {
+    gap = gap_at(program, index) else continue
+    blamed = blame.suspects(program, step, step.drawn_from()).measurements
+    expect blamed.has(spoiled)
+    for name in program.measurements.keys().filter(other => not blamed.has(other)) {
+      if gap_at(scaled(program, name, 0.999), index) is some(new_gap) {
+        expect new_gap.is_near(gap, 1e-6)
+      }
+    }
+  }
+}
+
+// Swaps one word of a text for another of its words, or for an extreme number.
+fn damaged(text: Str, edit rng: random.Rng) -> Text {
+  var words: List<Text> = text.replace("\n", " \n ").split(' ').map(word => "{word}")
+  others = words + ["1{"0".repeat(149)}", "0.{"0".repeat(148)}1", "0.{"0".repeat(320)}1"]
+  for _ in 0..=rng.below(2) {
+    words[rng.below(words.size)] =
+      others[if rng.chance(0.3) { words.size + rng.below(3) } else { rng.below(words.size) }]
+  }
+
+  words.join(" ")
+}
+
+test "a damaged plan or program is refused, or else gives real numbers" (seed: u64) {
+  var rng = random.new(seed)
+  lines = random_room(edit rng).haphazard_plan(edit rng)
+  program = if rng.chance(0.5) {
+    compile(read_plan(damaged(lines.join("\n"), edit rng))) catch _ { return }
+  } else {
+    read_program(damaged(write_program(compiled(lines)), edit rng)) catch _ { return }
+  }
+
+  printed = report(program, draw(program), tight)
+  expect not printed.contains("NaN") and not printed.contains("inf ")
+}
