@@ -19,6 +19,12 @@ type Attempt { program: Program, sheet: Sheet }
 // Where a construction starts decides how far it gets, so this tries each distance until one of
 // them fixes every point, and otherwise keeps the one that fixed the most.
 pub fn compile(plan: Plan) -> Program {
+  // The program keeps every measurement, and each point is either fixed or named.
+  claim if succeeds { identical(result.measurements, plan.measurements) }
+  claim if succeeds {
+    every point in plan.points() { result.fixes(point) != result.unfixed.has(point) }
+  }
+
   survey = Survey(plan)
   point_count = plan.points().size
   var best: Attempt? = none, starts = starts_of(plan)
@@ -52,6 +58,8 @@ fn starts_of(plan: Plan) -> List<Start> {
 }
 
 fn construct(plan: Plan, survey: Survey, start: Start) -> Attempt {
+  claim identical(result.program.measurements, plan.measurements)
+
   var program = Program(plan.measurements, start) catch _ { panic("a start is a distance") }
   var sheet = Sheet(start, plan.measurements)
   while best_step(plan, survey, sheet) is some(choice) {

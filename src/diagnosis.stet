@@ -14,6 +14,8 @@ pub fn unfixed_points(
   program: Program,
   sheet: Sheet,
 ) -> Map<Point, List<Text>> {
+  claim every point in plan.points() { result.has(point) != program.fixes(point) }
+
   offered = survey.curves(sheet)
   var unfixed = Map<Point, List<Text>>()
   for point in plan.points() {

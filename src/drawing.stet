@@ -1,7 +1,7 @@
 // Runs a program on its inputs, and compares the result with every measurement.
 import ./explain
 import ./measurement { Comparison, Measurement, Point }
-import ./program { Program }
+import ./program { Program, is_fixed_by }
 import ./sheet { Sheet }
 
 pub data Drawing {
@@ -12,9 +12,22 @@ pub data Drawing {
 
 // A step that fails stops only the steps that need its point.
 pub fn draw(program: Program) -> Drawing {
+  // No point goes missing: it has a place, or it's named.
+  claim every point: Point {
+    if program.fixes(point) or program.unfixed.has(point) {
+      result.sheet.has(point) or result.unfixed.has(point)
+    }
+  }
+
   var sheet = Sheet(program.start, program.measurements)
   var unfixed = Map<Point, List<Text>>(), crossing_angles = Map<Point, F64>()
-  for step in program.steps {
+  for index, step in program.steps {
+    invariant every point: Point {
+      if is_fixed_by(program.start, program.steps[..index], point) {
+        sheet.has(point) or unfixed.has(point)
+      }
+    }
+
     if step.needs().first_where(point => not sheet.has(point)) is some(missing) {
       unfixed[step.point] = ["it needs {missing}, which couldn't be fixed"]
       continue

@@ -14,6 +14,20 @@ pub type Program {
   pub base: Wall? = none,  // Where the architect wants the origin and the x axis.
   pub unfixed: Map<Point, List<Text>> = Map(),  // Why the compiler found no step for these.
 }
+  // Each step relies only on points that were fixed before it.
+  claim every index, step in @steps {
+    every point: Point {
+      if step.relies_on(point) { is_fixed_by(@start, @steps[..index], point) }
+    }
+  }
+  // No point is fixed twice.
+  claim @start.wall.from != @start.wall.to
+  claim every index, step in @steps { not is_fixed_by(@start, @steps[..index], step.point) }
+  claim every point: Point { @fixed.has(point) == is_fixed_by(@start, @steps, point) }
+
+pub spec fn is_fixed_by(start: Start, steps: [Step], point: Point) -> Bool {
+  point == start.wall.from or point == start.wall.to or any step in steps { step.point == point }
+}
 
 pub type Flaw = not_yet_fixed(Point) | fixed_twice(Point) | unsuitable(measurement: Text)
 
@@ -74,7 +88,20 @@ fn check_turn(measurements: Measurements, turn: Turn) {
 
 // Returns the names of the spare measurements, which no step uses.
 pub fn Program.checks(self) -> List<Text> {
+  // Every measurement is either used or a check, and never both.
+  claim every name, _ in @measurements {
+    result.has(name) != (name == @start.by or any step in @steps { step.uses_measurement(name) })
+  }
+
   var used = Set.of([@start.by])
-  for step in @steps { used.extend(step.measurements()) }
+  for index, step in @steps {
+    invariant every name: Text {
+      used.has(name)
+        == (name == @start.by or any done in @steps[..index] { done.uses_measurement(name) })
+    }
+
+    used.extend(step.measurements())
+  }
+
   @measurements.keys().filter(name => not used.has(name))
 }

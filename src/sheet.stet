@@ -59,6 +59,11 @@ pub fn Sheet.coordinates(self, base: Wall) -> Map<Point, Vec>? {
 
 // Finds where a step puts its point.
 pub fn Sheet.locate(self, step: Step, measurements: Measurements) -> Crossing {
+  // No point is put on the wrong side.
+  claim if succeeds {
+    every side in step.sides { @holds(side, step.point, result.place) }
+  }
+
   (first, second) = (@shape(step.first, measurements), @shape(step.second, measurements))
   crossings = geometry.crossings(first, second) catch miss { fail Trouble.miss(miss) }
   place = @choose(step, crossings)
@@ -66,6 +71,12 @@ pub fn Sheet.locate(self, step: Step, measurements: Measurements) -> Crossing {
 }
 
 fn Sheet.choose(self, step: Step, crossings: [Vec]) -> Vec {
+  // A place is given exactly when one crossing fits, and it's that crossing.
+  claim succeeds == (crossings.count(place => @fits(step, place)) == 1)
+  claim if succeeds {
+    @fits(step, result) and any place in crossings { identical(place, result) }
+  }
+
   fitting = crossings.filter(place => @fits(step, place))
   if fitting.size == 0 { fail @why_none_fits(step, crossings) }
   if fitting.size > 1 { fail Trouble.ambiguous(fitting[0], fitting[1]) }

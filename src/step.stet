@@ -58,9 +58,45 @@ pub fn Step.drawn_from(self) -> List<Point> { @first.points() + @second.points()
 
 // Returns the points that have to be constructed before this step.
 pub fn Step.needs(self) -> List<Point> {
+  claim every point: Point { result.has(point) == @relies_on(point) }
+
   var needs = @drawn_from()
   for side in @sides { needs.append(side.points().filter(point => point != @point)) }
   needs
 }
 
-pub fn Step.measurements(self) -> List<Text> { @first.measurements() + @second.measurements() }
+pub fn Step.measurements(self) -> List<Text> {
+  claim every name: Text { result.has(name) == @uses_measurement(name) }
+
+  @first.measurements() + @second.measurements()
+}
+
+// The claims use the terms below, which are kept apart from the lists that the code builds.
+
+pub spec fn Step.relies_on(self, point: Point) -> Bool {
+  @first.mentions(point)
+    or @second.mentions(point)
+    or (point != @point and any side in @sides {
+      point == side.first or point == side.second or point == side.third
+    })
+}
+
+spec fn Curve.mentions(self, point: Point) -> Bool {
+  match self {
+    :circle(center, _) => point == center
+    :line(through, along, _) => point == through or point == along.from or point == along.to
+    :arc(chord, _) => point == chord.from or point == chord.to
+  }
+}
+
+pub spec fn Step.uses_measurement(self, name: Text) -> Bool {
+  @first.uses_measurement(name) or @second.uses_measurement(name)
+}
+
+spec fn Curve.uses_measurement(self, name: Text) -> Bool {
+  match self {
+    :circle(_, radius) => name == radius
+    :line(_, _, turns) => any turn in turns { name == turn.by }
+    :arc(_, turn) => name == turn.by
+  }
+}
