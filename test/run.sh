@@ -18,9 +18,36 @@ expect_text() {
   grep -qF -- "$2" "$1" || { echo "expected '$2' in $1, but got: $(cat "$1")"; exit 1; }
 }
 
-printf 'distance A B 4\ndistance B C 3\ndistance A C 5\nC left of A B\n' > triangle
-expect_exit 0 "$PROGRAM" run triangle
-expect_text out 'C      4.000  3.000'
+# These are the commands in README.md.
+example="$(dirname "$0")/../examples/sala.plan"
+expect_exit 0 "$PROGRAM" compile "$example"
+mv out sala.steps
+expect_exit 0 "$PROGRAM" run sala.steps
+expect_text out 'D      3.288  4.862'
+expect_exit 1 "$PROGRAM" run sala.steps --set diagonal=8.87
+expect_text out 'D: the circle around C and the circle around A fail to meet by 0.216 m'
+
+if [ -c /dev/full ]; then
+  code=0
+  "$PROGRAM" run sala.steps > /dev/full 2> err || code=$?
+  [ "$code" = 3 ] || { echo "expected exit code 3 for lost output, but got $code"; exit 1; }
+fi
+
+# A stepped wall with 2,000 corners, each of which depends on all those before it.
+awk 'BEGIN {
+  print "distance P0 P1 1"
+  for (i = 2; i <= 2000; i++) {
+    print "distance P" i - 1, "P" i, 1
+    print "right-angle P" i - 2, "P" i - 1, "P" i
+    print "P" i, (i % 2 ? "right" : "left"), "of P" i - 2, "P" i - 1
+  }
+  print "distance P0 P2000 1414.214"
+  print "base P0 P1"
+}' > stepped.plan
+expect_exit 0 "$PROGRAM" compile stepped.plan
+mv out stepped.steps
+expect_exit 0 "$PROGRAM" run stepped.steps
+expect_text out 'P2000  1000.000  1000.000'
 
 expect_exit 2 "$PROGRAM" run missing
 expect_text err 'no such file or folder'
