@@ -16,3 +16,30 @@
 5. Circles that fail to meet are reported with the measurements responsible.
 6. The order of a plan's lines makes no difference.
 7. A saved program draws what its plan does, and can be run again with other values.
+
+## Other rules
+- The compiler starts from the base if it's a measured distance, and otherwise from the first
+  distance by name. If that leaves points unfixed, it tries others, and keeps the one that fixes most.
+- If the base's points aren't both fixed, or are in one place, coordinates are given from the start,
+  and the report says so.
+- Of the possible steps, the one that crosses most clearly goes first. From 30° up, the one with the
+  fewest measurements does. So if one pair of circles misses and another pair meets, the point is
+  fixed, and the bad measurement shows up as a check.
+- A crossing of less than 5° is reported as sensitive to small errors, but doesn't change the exit code.
+- Curves that touch give one place, and need no side. Only rounding is forgiven: circles that miss
+  by a millimeter are reported, whatever the tolerance.
+- Every side is enforced, by the step that fixes the last of its points. A point that's on a line is
+  on neither side of it. An alignment's order appears in steps and messages as `obtuse` sides.
+- The measurements that are blamed for a miss are the step's own, and all those that set its centers
+  in relation to each other. If a used distance joins the centers, that one stands for the rest.
+  Otherwise the list may include some that make no difference.
+- For an unfixed point with many curves, one pair is reported for each kind of trouble.
+- A measurement whose points aren't all fixed is listed as a check that couldn't be made.
+- A used measurement that isn't exact in the drawing is shown too, and counts toward the exit code.
+  That happens when a wall lends its direction to a step, and its own ends are fixed by other means.
+- A saved program has no step for a point that the compiler couldn't fix, so `--set` can't mend that.
+  On a plan, `--set` applies before compiling.
+- Something that's measured twice is kept twice, as `A-B` and `A-B.2`.
+- Names are case-sensitive. The words that begin a line, such as `base`, can't name a point.
+- An angle of 180°, or parallel walls that share a point, have to be written as `aligned`.
+- A plan with no distance has no program. Its points are named, and the exit code is 1.
