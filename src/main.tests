@@ -123,6 +123,29 @@ test "compiling names the points that it can't fix, and so does the program" wit
   })
 }
 
+test "a shallow crossing is pointed out" with scenarios {
+  thin = "distance A B 4\ndistance A C 2\ndistance B C 2.001\nC left of A B"
+  warning = "Sensitive to small errors\n  C: its lines or circles meet at only 2.56°\n"
+  with_tool(() => {
+    outcome = run_command("run -", input: thin)
+    expect outcome.exit_code == 0 and outcome.stdout.contains(warning)
+  })
+}
+
+test "a step that was edited to break its own measurement is shown up" with scenarios {
+  corner = "distance A B 4\ndistance B C 3\nangle A B C 100\nC left of A B"
+  shown = """
+    Used, but not exact in the drawing
+      measurement   stated   drawn   off by
+      A-B-C        100.00°  80.00°  -20.00°  DISAGREES
+    """
+  with_tool(() => {
+    edited = run_command("compile -", input: corner).stdout.replace("then right", "then left")
+    outcome = run_command("run -", input: edited)
+    expect outcome.exit_code == 1 and outcome.stdout.contains(shown)
+  })
+}
+
 test "input that can't be used is refused" with scenarios {
   with_tool(() => {
     expect run_command("run x") == refusal("\"x\": no such file or folder")
