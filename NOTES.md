@@ -34,6 +34,8 @@
   in relation to each other. If a used distance joins the centers, that one stands for the rest.
   Otherwise the list may include some that make no difference.
 - For an unfixed point with many curves, one pair is reported for each kind of trouble.
+- An alignment is off by the most that a point strays from the line between its ends, or falls
+  behind a point that should come before it. The tolerance in meters applies to both.
 - A measurement whose points aren't all fixed is listed as a check that couldn't be made.
 - A used measurement that isn't exact in the drawing is shown too, and counts toward the exit code.
   That happens when a wall lends its direction to a step, and its own ends are fixed by other means.

@@ -146,6 +146,29 @@ test "a step that was edited to break its own measurement is shown up" with scen
   })
 }
 
+test "an alignment's order is checked, even in a program that has no sides" with scenarios {
+  program = """
+    riscar program 1
+    input A-B = distance A B 4
+    input A-P = distance A P 6
+    input B-P = distance B P 2
+    input door = aligned A P B
+    start A B by A-B
+    fix P
+      on circle around A radius A-P
+      on circle around B radius B-P
+    check door
+    end
+    """
+  with_tool(() => {
+    beyond = run_command("run -", input: program)
+    expect beyond.exit_code == 1 and beyond.stdout.ends_with("2.000 m  2.000 m  DISAGREES\n")
+
+    between = run_command("run - --set A-P=2", input: program)
+    expect between.exit_code == 0 and between.stdout.ends_with("0.000 m  0.000 m  ok\n")
+  })
+}
+
 test "input that can't be used is refused" with scenarios {
   with_tool(() => {
     expect run_command("run x") == refusal("\"x\": no such file or folder")

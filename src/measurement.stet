@@ -103,7 +103,7 @@ pub fn Measurement.compare(self, places: [Vec]) -> Comparison {
     :right_angle(_, _, _) => compare_corner(90, places)
     :parallel(_, _) => compare_walls(0, places)
     :perpendicular(_, _) => compare_walls(90, places)
-    :aligned(_) => Comparison { stated: 0, drawn: bow(places), unit: :meters }
+    :aligned(_) => Comparison { stated: 0, drawn: misalignment(places), unit: :meters }
   }
 }
 
@@ -117,15 +117,19 @@ fn compare_walls(stated: F64, places: [Vec]) -> Comparison {
   Comparison { stated, drawn, unit: :degrees }
 }
 
-// Returns how far the points stray from the line between the first and the last.
-fn bow(places: [Vec]) -> F64 {
+// Returns the most that a point strays from the line between the first and the last, or falls
+// behind one that should come before it.
+fn misalignment(places: [Vec]) -> F64 {
   (first, last) = (places[0], places[places.size - 1])
-  var farthest = 0.0
+  direction = (last - first) / distance(first, last)
+  var worst = 0.0, farthest = 0.0
   for place in places {
-    farthest = max(farthest, (place - first).cross(last - first).abs())
+    (along, across) = (direction.dot(place - first), direction.cross(place - first))
+    worst = max(worst, max(across.abs(), farthest - along))
+    farthest = max(farthest, along)
   }
 
-  farthest / distance(first, last)
+  worst
 }
 
 // Returns the pairs of points whose direction this measurement speaks of. If a pair is drawn in
