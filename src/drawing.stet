@@ -1,6 +1,7 @@
 // Runs a program on its inputs, and compares the result with every measurement.
 import ./explain
-import ./measurement { Comparison, Measurement, Point }
+import ./geometry { Vec, angle_between, angle_between_lines, distance }
+import ./measurement { Comparison, Measurement, Point, Wall, misalignment }
 import ./program { Program, is_fixed_by }
 import ./sheet { Sheet }
 
@@ -67,6 +68,13 @@ pub fn Drawing.examine(self, measurement: Measurement) -> Finding {
 const hair = 1e-7
 
 pub fn Finding.is_within(self, tolerance: Tolerance) -> Bool {
+  // A finding passes exactly when it's off by no more than the tolerance for its own unit.
+  claim result
+    == (self is :compared(found) and match found.unit {
+      :meters => is_near(found.drawn, found.stated, tolerance.meters)
+      :degrees => is_near(found.drawn, found.stated, tolerance.degrees)
+    })
+
   :compared(comparison) = self else return false
   allowed = match comparison.unit {
     :meters => tolerance.meters
@@ -79,6 +87,52 @@ pub fn Finding.is_within(self, tolerance: Tolerance) -> Bool {
 // The used measurements are compared too. One can lend its direction to a step while its own points
 // are fixed by other means, and a program may have been edited by hand.
 pub fn Drawing.is_good(self, program: Program, tolerance: Tolerance) -> Bool {
+  // A good drawing has all of its points, and keeps every measurement, used or spare.
+  claim if result {
+    @unfixed.is_empty() and every _, measurement in program.measurements {
+      @sheet.has_all(measurement.points()) and keeps(@sheet, measurement, tolerance)
+    }
+  }
+
+  // Nothing but an unfixed point or a finding counts against it.
+  claim if not result {
+    not @unfixed.is_empty() or any _, measurement in program.measurements {
+      not @examine(measurement).is_within(tolerance)
+    }
+  }
+
   @unfixed.is_empty()
     and program.measurements.all((_, measurement) => @examine(measurement).is_within(tolerance))
+}
+
+// The claims use the terms below, which go straight from the sheet to each kind of measurement, and
+// are kept apart from the comparisons that the code makes.
+
+spec fn is_near(drawn: F64, stated: F64, allowed: F64) -> Bool {
+  (drawn - stated).abs() <= allowed + 1e-7
+}
+
+spec fn keeps(sheet: Sheet, measurement: Measurement, tolerance: Tolerance) -> Bool {
+  match measurement {
+    :distance(from, to, length) => {
+      is_near(distance(sheet.at(from), sheet.at(to)), length, tolerance.meters)
+    }
+    :angle(from, corner, to, degrees) => {
+      inner = angle_between(arrow(sheet, corner, from), arrow(sheet, corner, to))
+      is_near(if degrees > 180 { 360 - inner } else { inner }, degrees, tolerance.degrees)
+    }
+    :right_angle(from, corner, to) => {
+      inner = angle_between(arrow(sheet, corner, from), arrow(sheet, corner, to))
+      is_near(inner, 90, tolerance.degrees)
+    }
+    :parallel(first, second) => is_near(slant(sheet, first, second), 0, tolerance.degrees)
+    :perpendicular(first, second) => is_near(slant(sheet, first, second), 90, tolerance.degrees)
+    :aligned(row) => is_near(misalignment(row.map(point => sheet.at(point))), 0, tolerance.meters)
+  }
+}
+
+spec fn arrow(sheet: Sheet, from: Point, to: Point) -> Vec { sheet.at(to) - sheet.at(from) }
+
+spec fn slant(sheet: Sheet, first: Wall, second: Wall) -> F64 {
+  angle_between_lines(arrow(sheet, first.from, first.to), arrow(sheet, second.from, second.to))
 }

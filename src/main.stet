@@ -42,6 +42,9 @@ table Exit    | code: u8 {
 type Stop { exit: Exit, message: Text }
 
 fn main() -> u8 {
+  // A run that's flawed, or that stops early, never exits with 0.
+  claim if run called { (result == 0) == (run returned :good) }
+
   command = cli.read<Command>("riscar") catch e { return cli.report(e) }
   exit = match command {
     :compile(file) => compile(file.path())
@@ -68,6 +71,14 @@ fn compile(file: Path?) -> Exit {
 }
 
 fn run(file: Path?, options: Run) -> Exit {
+  // A run is good exactly when the drawing that it reported is, by the tolerances that were asked.
+  claim if succeeds {
+    last report.report(reported, shown, allowed) returned _
+      and identical(allowed.meters, options.tolerance)
+      and identical(allowed.degrees, options.angle_tolerance)
+      and (result == :good) == shown.is_good(reported, allowed)
+  }
+
   text = read_text(file)
   program = if listing.is_program(text) {
     saved_program(text, options.set)

@@ -38,6 +38,34 @@ test "a run gives coordinates, and shows how far a spare measurement disagrees" 
     expect run_command("run room") == CommandResult { exit_code: 1, stdout }
     expect run_command("run room --tolerance 0.02").exit_code == 0
     expect run_command("run room --tolerance 0.019").exit_code == 1
+    expect run_command("run room --angle-tolerance 100").exit_code == 1
+    expect run_command("run room --set B-D=5.01").exit_code == 0
+    expect run_command("run room --set B-D=4.9899").exit_code == 1
+  })
+}
+
+test "an angle is held to the tolerance in degrees, which is 0.5 unless it's set" with scenarios {
+  plan = "distance A B 4\ndistance B C 3\ndistance A C 5\nC left of A B"
+  with_tool(() => {
+    program = run_command("compile -", input: plan).stdout
+      .replace("\nstart", "input corner = angle A B C 90\nstart")
+      .replace("\nend", "\ncheck corner\nend")
+    for (options, exit_code) in [
+      ("--set corner=90.5", 0),
+      ("--set corner=89.5", 0),
+      ("--set corner=90.501", 1),
+      ("--set corner=89.499", 1),
+      ("--set corner=90.5 --tolerance 0", 0),
+      ("--set corner=90.501 --tolerance 100", 1),
+      ("--set corner=92 --angle-tolerance 2", 0),
+      ("--set corner=92.001 --angle-tolerance 2", 1),
+      ("--set corner=90 --angle-tolerance 0", 0),
+      ("--set corner=90.001 --angle-tolerance 0", 1),
+    ] {
+      outcome = run_command("run - {options}", input: program)
+      expect outcome.exit_code == exit_code
+      expect outcome.stdout.ends_with(if exit_code == 0 { "  ok\n" } else { "  DISAGREES\n" })
+    }
   })
 }
 

@@ -119,17 +119,43 @@ fn compare_walls(stated: F64, places: [Vec]) -> Comparison {
 
 // Returns the most that a point strays from the line between the first and the last, or falls
 // behind one that should come before it.
-fn misalignment(places: [Vec]) -> F64 {
+pub fn misalignment(places: [Vec]) -> F64 {
+  claim every place in places { not across(places, place).abs() > result }
+  claim every index, place in places {
+    every earlier in places[..index] { not along(places, earlier) - along(places, place) > result }
+  }
+
   (first, last) = (places[0], places[places.size - 1])
   direction = (last - first) / distance(first, last)
   var worst = 0.0, farthest = 0.0
-  for place in places {
-    (along, across) = (direction.dot(place - first), direction.cross(place - first))
-    worst = max(worst, max(across.abs(), farthest - along))
-    farthest = max(farthest, along)
+  for index, place in places {
+    invariant every done in places[..index] { not across(places, done).abs() > worst }
+    invariant every done in places[..index] { not along(places, done) > farthest }
+    invariant every at, done in places[..index] {
+      every earlier in places[..at] { not along(places, earlier) - along(places, done) > worst }
+    }
+
+    (ahead, aside) = (direction.dot(place - first), direction.cross(place - first))
+    prove every done in places[..index] { not along(places, done) - ahead > farthest - ahead } by {
+      subtraction_keeps_order(along(places, done), farthest, ahead)
+    }
+
+    worst = max(worst, max(aside.abs(), farthest - ahead))
+    farthest = max(farthest, ahead)
   }
 
   worst
+}
+
+proof fn subtraction_keeps_order(low: F64, high: F64, amount: F64) {
+  claim if not low > high { not low - amount > high - amount }
+}
+
+spec fn along(row: [Vec], place: Vec) -> F64 { heading(row).dot(place - row[0]) }
+spec fn across(row: [Vec], place: Vec) -> F64 { heading(row).cross(place - row[0]) }
+
+spec fn heading(row: [Vec]) -> Vec {
+  (row[row.size - 1] - row[0]) / distance(row[0], row[row.size - 1])
 }
 
 // Returns the pairs of points whose direction this measurement speaks of. If a pair is drawn in
