@@ -9,11 +9,28 @@ pub data Suspects { measurements: List<Text>, sides: List<Side> }
 
 // Returns a step's own measurements, and whatever set `points` in relation to each other.
 pub fn suspects(program: Program, step: Step, points: [Point]) -> Suspects {
+  claim every name: Text {
+    if step.uses_measurement(name) { result.measurements.has(name) }
+  }
+
+  // A spare measurement is never blamed, since it had no part in the drawing.
+  claim every name: Text {
+    if result.measurements.has(name) { had_a_part(name, program, step) }
+  }
+
   var names = Set.of(step.measurements()), figure = Set.of(points), sides = List<Side>()
 
   // Going backward, each point of the figure is replaced by those that it was drawn from. Where the
   // whole figure lies doesn't matter, so this ends when it's one point, or two at a known distance.
   for earlier in reverse program.steps {
+    invariant every name: Text {
+      if step.uses_measurement(name) { names.has(name) }
+    }
+
+    invariant every name: Text {
+      if names.has(name) { had_a_part(name, program, step) }
+    }
+
     if figure.size <= 1 { break }
     if not figure.has(earlier.point) { continue }
 
@@ -33,9 +50,17 @@ pub fn suspects(program: Program, step: Step, points: [Point]) -> Suspects {
 }
 
 fn radius_from(step: Step, point: Point) -> Text? {
+  claim if result is some(name) { step.uses_measurement(name) }
+
   for curve in [step.first, step.second] {
     if curve is :circle(center, radius) and center == point { return radius }
   }
 
   none
+}
+
+spec fn had_a_part(name: Text, program: Program, step: Step) -> Bool {
+  step.uses_measurement(name)
+    or name == program.start.by
+    or any earlier in program.steps { earlier.uses_measurement(name) }
 }

@@ -42,6 +42,14 @@ fn cross_lines(a: Vec, along_a: Vec, b: Vec, along_b: Vec) -> List<Vec> {
 }
 
 fn cross_line_and_circle(through: Vec, along: Vec, center: Vec, radius: F64) -> List<Vec> {
+  // For a radius of up to a kilometer, a miss of a micrometer is reported, along with its size.
+  spec shortfall = (center - through).cross(along).abs() - radius
+  claim if 0 < radius <= 1000 and shortfall >= 1e-6 {
+    fails :apart(reported) and reported == shortfall
+  }
+
+  claim if 0 < radius <= 1000 and shortfall <= -1e-6 { succeeds and result.size == 2 }
+
   foot = through + along * (center - through).dot(along)
   offset = (center - through).cross(along).abs()
   gap = offset - radius
@@ -53,6 +61,14 @@ fn cross_line_and_circle(through: Vec, along: Vec, center: Vec, radius: F64) -> 
 }
 
 fn cross_circles(a: Vec, radius_a: F64, b: Vec, radius_b: F64) -> List<Vec> {
+  // The same holds here, whether the circles are apart or one is inside the other.
+  spec are_modest = 0 < radius_a <= 1000 and 0 < radius_b <= 1000
+  spec between = distance(a, b) - (radius_a + radius_b)
+  spec within = (radius_a - radius_b).abs() - distance(a, b)
+  claim if are_modest and between >= 1e-6 { fails :apart(reported) and reported == between }
+  claim if are_modest and within >= 1e-6 { fails :nested(reported) and reported == within }
+  claim if are_modest and between <= -1e-6 and within <= -1e-6 { succeeds and result.size == 2 }
+
   span = distance(a, b)
   slack = rounding * max(radius_a, radius_b)
   outer_gap = span - (radius_a + radius_b)

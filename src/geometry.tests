@@ -53,6 +53,38 @@ test "shapes that don't meet say why, and by how much" {
   expect crossings(circle(0, 0, 1e200), level_line(0)) fails :out_of_range
 }
 
+test "shapes that nearly touch are told from those that do" (center: Spot, degrees: u8) {
+  radius = each(0.05, 3.0, 80.0)
+  gap = each(1e-6, 0.001, 0.002)
+  outward = vec2(F64(degrees).to_radians().cos(), F64(degrees).to_radians().sin())
+  round: Shape = :circle(center.vec(), radius)
+  for shift in [gap, 0, -gap] {
+    edge = center.vec() + outward * (radius + shift)
+    others: List<Shape> = [
+      :line(edge + outward.perpendicular() * 7, outward.perpendicular()),
+      :circle(edge + outward * 2, 2),
+      :circle(edge - outward * (radius / 4), radius / 4),
+    ]
+    for other in others {
+      for (first, second) in [(round, other), (other, round)] {
+        // The third is inside the circle, so it's clear of it when the others cut into it.
+        clearance = if other == others[2] { -shift } else { shift }
+        if clearance > 0 {
+          expect crossings(first, second) fails :apart(by) | :nested(by) and by.is_near(gap, 1e-12)
+        } else {
+          expect crossings(first, second).size == if clearance == 0 { 1 } else { 2 }
+        }
+      }
+    }
+  }
+}
+
+test "lines that are nearly parallel still cross" {
+  slope: Shape = :line(vec2(0.0, 0.001), vec2(1.0, -1e-8))
+  expect crossings(level_line(0), slope)[0].x.is_near(1e5, 1e-6)
+  expect crossings(level_line(0), level_line(1e-6)) fails :parallel
+}
+
 test "the circle that sees a chord at an angle passes through the vertex" (
   vertex: Spot,
   a: Spot,

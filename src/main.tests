@@ -139,6 +139,31 @@ test "values that pull circles apart are reported, and so are the points that wa
   })
 }
 
+test "a miss of a millimeter is reported, whatever the tolerance" with scenarios {
+  with_tool(() => {
+    for (lines, reason) in [
+      (
+        "distance A C 1.999\ndistance B C 2",
+        "the circle around A and the circle around B fail to meet by 0.001 m; "
+          + "responsible: A-C = 1.999, B-C = 2, A-B = 4",
+      ),
+      (
+        "distance A C 3.999\nright-angle A B C",
+        "the circle around A and the line through B fail to meet by 0.001 m; "
+          + "responsible: A-C = 3.999, right-angle-A-B-C, A-B = 4",
+      ),
+      (
+        "distance A C 4.0001\nright-angle A C B",
+        "the circle around A and the circle through A and B fail to meet by less than 0.001 m, "
+          + "as one is inside the other; responsible: A-C = 4.0001, right-angle-A-C-B, A-B = 4",
+      ),
+    ] {
+      outcome = run_command("run - --tolerance 1", input: "distance A B 4\n{lines}")
+      expect outcome.exit_code == 1 and outcome.stdout.contains("Not fixed\n  C: {reason}\n")
+    }
+  })
+}
+
 test "compiling names the points that it can't fix, and so does the program" with scenarios {
   reason = "C: it lies on the circle around B, but needs a second line or circle\n"
   with_tool(() => {
