@@ -42,7 +42,7 @@ pub fn compile(plan: Plan) -> Program {
   Attempt { program, sheet } = best else fail NoDistance { points: plan.points() }
   var finished = program
   finished.base = plan.base
-  finished.unfixed = diagnosis.unfixed_points(plan, survey, program, sheet)
+  finished.set_unfixed(diagnosis.unfixed_points(plan, survey, program, sheet))
   finished
 }
 

@@ -1,23 +1,18 @@
 // Names the points that the compiler couldn't fix, and says what's in the way of each.
 import ./directions { way_of_angle }
 import ./explain
-import ./measurement { Point }
 import ./plan { Plan }
-import ./program { Program }
+import ./program { Program, Unfixed }
 import ./sheet { Sheet, Trouble }
 import ./step { Curve, Step }
 import ./survey { Survey }
 
-pub fn unfixed_points(
-  plan: Plan,
-  survey: Survey,
-  program: Program,
-  sheet: Sheet,
-) -> Map<Point, List<Text>> {
+pub fn unfixed_points(plan: Plan, survey: Survey, program: Program, sheet: Sheet) -> Unfixed {
+  claim every point, _ in result { not program.fixes(point) }
   claim every point in plan.points() { result.has(point) != program.fixes(point) }
 
   offered = survey.curves(sheet)
-  var unfixed = Map<Point, List<Text>>()
+  var unfixed = Unfixed()
   for point in plan.points() {
     if program.fixes(point) { continue }
 

@@ -2,33 +2,62 @@
 import ./explain
 import ./geometry { Vec, angle_between, angle_between_lines, distance }
 import ./measurement { Comparison, Measurement, Point, Wall, misalignment }
-import ./program { Program, is_fixed_by }
+import ./program { Program, Start, Unfixed, is_fixed_by }
 import ./sheet { Sheet }
+import ./step { Step }
 
 pub data Drawing {
   sheet: Sheet,
-  unfixed: Map<Point, List<Text>>,  // Why each of the other points has no place.
+  unfixed: Unfixed,
   crossing_angles: Map<Point, F64>,
+  stages: ProofOnly<List<Sheet>>,  // The sheet as it was before each step.
 }
 
 // A step that fails stops only the steps that need its point.
 pub fn draw(program: Program) -> Drawing {
-  // No point goes missing: it has a place, or it's named.
+  // Each of the program's points has a place or is named, and never both. There are no others.
   claim every point: Point {
     if program.fixes(point) or program.unfixed.has(point) {
-      result.sheet.has(point) or result.unfixed.has(point)
+      result.sheet.has(point) != result.unfixed.has(point)
+    } else {
+      not result.sheet.has(point) and not result.unfixed.has(point)
     }
   }
 
+  // A point that has no step is never placed, and the start stays where it was put down.
+  claim every point, _ in program.unfixed { not result.sheet.has(point) }
+  claim Sheet(program.start, program.measurements).is_part_of(result.sheet)
+
+  // Every other point is where `locate` put it, given the points before it.
+  claim result.stages.size == program.steps.size
+  claim every index, step in program.steps {
+    is_stage_after(result.stages[index], program.start, program.steps[..index], result.sheet)
+      and is_outcome(result.sheet, step, result.stages[index], program)
+  }
+
   var sheet = Sheet(program.start, program.measurements)
-  var unfixed = Map<Point, List<Text>>(), crossing_angles = Map<Point, F64>()
+  var unfixed = Unfixed(), crossing_angles = Map<Point, F64>()
+  var stages: ProofOnly<List<Sheet>> = proof_only([])
   for index, step in program.steps {
     invariant every point: Point {
       if is_fixed_by(program.start, program.steps[..index], point) {
-        sheet.has(point) or unfixed.has(point)
+        sheet.has(point) != unfixed.has(point)
+      } else {
+        not sheet.has(point) and not unfixed.has(point)
       }
     }
 
+    invariant Sheet(program.start, program.measurements).is_part_of(sheet)
+    invariant stages.size == index
+    invariant every at, stage in stages {
+      is_stage_after(stage, program.start, program.steps[..at], sheet)
+    }
+
+    invariant every at, done in program.steps[..index] {
+      is_outcome(sheet, done, stages[at], program)
+    }
+
+    stages = proof_only(stages + [sheet])
     if step.needs().first_where(point => not sheet.has(point)) is some(missing) {
       unfixed[step.point] = ["it needs {missing}, which couldn't be fixed"]
       continue
@@ -44,7 +73,26 @@ pub fn draw(program: Program) -> Drawing {
   }
 
   for point, reasons in program.unfixed { unfixed[point] = reasons }
-  Drawing { sheet, unfixed, crossing_angles }
+  Drawing { sheet, unfixed, crossing_angles, stages }
+}
+
+// `stage` has the points of `sheet` that `steps` or the start fix, in the same places, and no
+// others.
+spec fn is_stage_after(stage: Sheet, start: Start, steps: [Step], sheet: Sheet) -> Bool {
+  stage.is_part_of(sheet) and every point: Point {
+    stage.has(point) == (sheet.has(point) and is_fixed_by(start, steps, point))
+  }
+}
+
+// A step's point has the place that `locate` gives. It has none only if that gives none, or if a
+// point that the step needs has none.
+spec fn is_outcome(sheet: Sheet, step: Step, stage: Sheet, program: Program) -> Bool {
+  if (every point: Point { not step.relies_on(point) or stage.has(point) })
+      and stage.locate(step, program.measurements) returns crossing {
+    identical(sheet.places.get(step.point), some(crossing.place))
+  } else {
+    not sheet.has(step.point)
+  }
 }
 
 pub data Tolerance { meters: F64, degrees: F64 }

@@ -1,5 +1,6 @@
 import vectors { vec2 }
 import ./compiler { compile }
+import ./listing { read_program }
 import ./measurement { Unit }
 import ./plan { read_plan }
 
@@ -96,6 +97,37 @@ test "a used measurement that the drawing doesn't keep still counts against it" 
   drawing = draw(program)
   expect drawing.unfixed.is_empty() and program.checks().is_empty()
   expect not drawing.is_good(program, Tolerance { meters: 0.01, degrees: 0.5 })
+}
+
+test "a step gives no place if the points that it takes a direction from are in one place" {
+  curve =
+    each("line through A along C D then square by r", "circle through C D turning square by r")
+  program = read_program("""
+    riscar program 1
+    input ab = distance A B 4
+    input ac = distance A C 5
+    input ad = distance A D 5
+    input bc = distance B C 3
+    input bd = distance B D 3
+    input be = distance B E 4
+    input r = right-angle C E D
+    start A B by ab
+    fix C
+      on circle around A radius ac
+      on circle around B radius bc
+      where C left of A B
+    fix D
+      on circle around A radius ad
+      on circle around B radius bd
+      where D left of A B
+    fix E
+      on circle around B radius be
+      on {curve}
+    end
+    """)
+  drawing = draw(program)
+  expect drawing.sheet.places.keys() == ["A", "B", "C", "D"] and drawing.unfixed.keys() == ["E"]
+  expect drawing.unfixed["E"][0].starts_with("C and D fall in the same place")
 }
 
 test "walls whose ends fall in one place never count as parallel" {

@@ -1,6 +1,6 @@
 // A program as text, which a person can follow with a ruler and compasses, and which reads back.
 import ./measurement { Measurements, Point, Wall }
-import ./program { Flaw, Program, Start }
+import ./program { Flaw, Program, Start, Unfixed }
 import ./side { Side }
 import ./step { Curve, Step, Turn, Way }
 import ./syntax { BadLine, Line, Mistake, read_point, read_wall }
@@ -101,7 +101,7 @@ fn Reader.program(edit self) -> Program {
   [from, to, "by", by] = @demand("start") else fail expected("`start A B by NAME`")
   var program = Program(measurements, Start { wall: read_wall(from, to), by })
   while @accept("fix") is some(words) { program.add(@step(words)) }
-  program.unfixed = @unfixed(program)
+  program.set_unfixed(@unfixed(program))
 
   var checks = List<Text>()
   while @accept("check") is some(words) { checks.push(words.join(" ")) }
@@ -160,17 +160,26 @@ fn read_turn(way: Str, by: Str) -> Turn {
   Turn { way: Way.from_name(way) else fail expected("left, right, square or straight"), by }
 }
 
-fn Reader.unfixed(edit self, program: Program) -> Map<Point, List<Text>> {
-  var unfixed = Map<Point, List<Text>>()
+fn Reader.unfixed(edit self, program: Program) -> Unfixed {
+  claim if succeeds {
+    every point, _ in result { not program.fixes(point) }
+  }
+
+  var unfixed = Unfixed()
   while @accept("unfixed") is some(words) {
-    [point, "-", _, ..] = words else fail expected("`unfixed POINT - REASON`")
+    [name, "-", _, ..] = words else fail expected("`unfixed POINT - REASON`")
+    point = read_point(name)
     reason = words[2..].join(" ")
     if reason.chars.any(c => c.is_unsafe_to_print()) { fail expected("a reason in plain text") }
     if program.fixes(point) {
       fail Mistake { message: "{point} is both fixed and unfixed" }
     }
 
-    unfixed.get_or_insert(read_point(point), []).push(reason)
+    if edit unfixed.get(point) is some(reasons) {
+      reasons.push(reason)
+    } else {
+      unfixed[point] = [reason]
+    }
   }
 
   unfixed

@@ -6,13 +6,18 @@ import ./step { Curve, Step, Turn }
 // The first two points are put down a measured distance apart.
 pub data Start { wall: Wall, by: Text }
 
+// Why each of some points has no place. A point is printed with each of its reasons, so one that
+// had none would go unnamed.
+pub type Unfixed = Map<Point, Reasons>
+pub type Reasons = List<Text> where it.size > 0
+
 pub type Program {
   pub readonly measurements: Measurements,
   pub readonly start: Start,
   pub readonly steps: List<Step>,
   fixed: Set<Point>,
-  pub base: Wall? = none,  // Where the architect wants the origin and the x axis.
-  pub unfixed: Map<Point, List<Text>> = Map(),  // Why the compiler found no step for these.
+  pub base: Wall? = none,                 // Where the architect wants the origin and the x axis.
+  pub readonly unfixed: Unfixed = Map(),  // The compiler found no step for these.
 }
   // Each step relies only on points that were fixed before it.
   claim every index, step in @steps {
@@ -24,6 +29,8 @@ pub type Program {
   claim @start.wall.from != @start.wall.to
   claim every index, step in @steps { not is_fixed_by(@start, @steps[..index], step.point) }
   claim every point: Point { @fixed.has(point) == is_fixed_by(@start, @steps, point) }
+  // No point is both fixed and unfixed.
+  claim every point, _ in @unfixed { not @fixed.has(point) }
 
 pub spec fn is_fixed_by(start: Start, steps: [Step], point: Point) -> Bool {
   point == start.wall.from or point == start.wall.to or any step in steps { step.point == point }
@@ -39,6 +46,8 @@ pub fn Program.new(measurements: Measurements, start: Start) -> Program {
 }
 
 pub fn Program.add(edit self, step: Step) {
+  proved require @unfixed.is_empty()
+
   if @fixed.has(step.point) { fail Flaw.fixed_twice(step.point) }
   for point in step.needs() {
     if not @fixed.has(point) { fail Flaw.not_yet_fixed(point) }
@@ -50,12 +59,32 @@ pub fn Program.add(edit self, step: Step) {
   @steps.push(step)
 }
 
+// This comes after the last step.
+pub fn Program.set_unfixed(edit self, take unfixed: Unfixed) {
+  proved require every point, _ in unfixed { not @fixes(point) }
+
+  @unfixed = unfixed
+}
+
 // Returns the same construction with other measurements, which have to suit its steps.
 pub fn Program.with_inputs(self, measurements: Measurements) -> Program {
+  claim if succeeds {
+    identical(result.measurements, measurements)
+      and result.start == @start
+      and result.steps == @steps
+      and result.base == @base
+      and identical(result.unfixed, @unfixed)
+  }
+
   var program = Program(measurements, @start)
-  for step in @steps { program.add(step) }
+  for index, step in @steps {
+    invariant program.steps == @steps[..index]
+
+    program.add(step)
+  }
+
   program.base = @base
-  program.unfixed = @unfixed
+  program.set_unfixed(@unfixed)
   program
 }
 

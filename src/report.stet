@@ -3,7 +3,7 @@ import unicode
 import ./drawing { Drawing, Finding, Tolerance }
 import ./geometry { Vec }
 import ./measurement { Point, Unit, Wall }
-import ./program { Program }
+import ./program { Program, Unfixed }
 
 // Where curves cross at less than this, an error of 1 cm moves their point by more than 10 cm.
 const shallow_degrees = 5
@@ -46,7 +46,9 @@ fn point_table(base: Wall, places: Map<Point, Vec>) -> Text {
   section(title, table_lines(rows))
 }
 
-pub fn unfixed_lines(unfixed: Map<Point, List<Text>>) -> List<Text> {
+pub fn unfixed_lines(unfixed: Unfixed) -> List<Text> {
+  claim every point, reasons in unfixed { result.has("{point}: {reasons[0]}") }
+
   var lines = List<Text>()
   for point, reasons in unfixed { lines.append(reasons.map(reason => "{point}: {reason}")) }
   lines

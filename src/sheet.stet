@@ -33,6 +33,12 @@ pub fn Sheet.has_all(self, points: [Point]) -> Bool { points.all(point => @has(p
 
 pub fn Sheet.at(self, point: Point) -> Vec { @places[point] }
 
+pub spec fn Sheet.is_part_of(self, whole: Sheet) -> Bool {
+  every point: Point {
+    if @has(point) { identical(@places.get(point), whole.places.get(point)) }
+  }
+}
+
 pub fn Sheet.put(edit self, point: Point, place: Vec) {
   @places[point] = place
   @reach = max(@reach, place.length())
@@ -62,6 +68,21 @@ pub fn Sheet.locate(self, step: Step, measurements: Measurements) -> Crossing {
   // No point is put on the wrong side.
   claim if succeeds {
     every side in step.sides { @holds(side, step.point, result.place) }
+  }
+
+  // Where the step's own curves meet, the place is the only crossing that fits.
+  claim if @shape(step.first, measurements) returns one
+      and @shape(step.second, measurements) returns other
+      and geometry.crossings(one, other) returns places {
+    if places.count(place => @fits(step, place)) == 1 {
+      succeeds
+        and @fits(step, result.place)
+        and any place in places { identical(place, result.place) }
+    } else {
+      fails
+    }
+  } else {
+    fails
   }
 
   (first, second) = (@shape(step.first, measurements), @shape(step.second, measurements))
