@@ -1,12 +1,13 @@
 // Finds an order in which a plan's points can be constructed. Each step is tried on the plan's own
 // values before it's accepted, and the one that gives the clearest crossing goes first.
 import ./diagnosis
+import ./drawing { draw }
 import ./measurement { Point, Wall }
 import ./plan { Plan }
 import ./program { Program, Start }
 import ./sheet { Crossing, Sheet }
 import ./step { Step }
-import ./survey { Survey }
+import ./survey { Survey, are_sides_for }
 
 // Without a distance there's nothing to start from, so none of these points can be fixed.
 pub data NoDistance { points: List<Point> }
@@ -25,10 +26,14 @@ pub fn compile(plan: Plan) -> Program {
     every point in plan.points() { result.fixes(point) != result.unfixed.has(point) }
   }
 
+  claim if succeeds { carries_sides(result, plan) }
+
   survey = Survey(plan)
   point_count = plan.points().size
   var best: Attempt? = none, starts = starts_of(plan)
   while starts.first() is some(start) {
+    invariant if best is some(kept) { carries_sides(kept.program, plan) }
+
     attempt = construct(plan, survey, start)
 
     // A start within what was just constructed could only reach the same points.
@@ -46,6 +51,36 @@ pub fn compile(plan: Plan) -> Program {
   finished
 }
 
+// Each stated side whose points are all fixed is tested by the step for one of them, and no step
+// has a side that the compiler made up.
+spec fn carries_sides(program: Program, plan: Plan) -> Bool {
+  (every step in program.steps {
+    every side in step.sides { plan.gives(side) }
+  })
+    and every side in plan.sides {
+      if side.has_three_points()
+          and program.fixes(side.first)
+          and program.fixes(side.second)
+          and program.fixes(side.third) {
+        any step in program.steps { side.mentions(step.point) and step.sides.has(side) }
+      }
+    }
+}
+
+// No drawing of a plan goes against a side that the plan states.
+pub proof fn stated_sides_hold(plan: Plan) {
+  claim if compile(plan) returns program and draw(program) returns drawing {
+    every side in plan.sides {
+      if side.has_three_points()
+          and drawing.sheet.has(side.first)
+          and drawing.sheet.has(side.second)
+          and drawing.sheet.has(side.third) {
+        drawing.sheet.keeps_side(side)
+      }
+    }
+  }
+}
+
 // The base goes first if it was measured, since error grows with each step away from the start.
 fn starts_of(plan: Plan) -> List<Start> {
   starts = plan.measurements.filter_map((name, measurement) => {
@@ -58,11 +93,17 @@ fn starts_of(plan: Plan) -> List<Start> {
 }
 
 fn construct(plan: Plan, survey: Survey, start: Start) -> Attempt {
+  proved require identical(survey.plan, plan)
+
   claim identical(result.program.measurements, plan.measurements)
+  claim carries_sides(result.program, plan)
 
   var program = Program(plan.measurements, start) catch _ { panic("a start is a distance") }
   var sheet = Sheet(start, plan.measurements)
   while best_step(plan, survey, sheet) is some(choice) {
+    invariant every point: Point { sheet.has(point) == program.fixes(point) }
+    invariant carries_sides(program, plan)
+
     program.add(choice.step) catch _ { panic("a survey offers only steps that can be taken") }
     sheet.put(choice.step.point, choice.crossing.place)
   }
@@ -79,6 +120,10 @@ fn Choice.merit(self) -> (Int, Int, Int) {
 }
 
 fn best_step(plan: Plan, survey: Survey, sheet: Sheet) -> Choice? {
+  claim if result is some(choice) {
+    are_sides_for(choice.step.sides, choice.step.point, sheet, survey.plan)
+  }
+
   var best: Choice? = none
   for point, curves in survey.curves(sheet) {
     for step in survey.steps(point, curves, sheet) {

@@ -35,6 +35,8 @@ pub fn draw(program: Program) -> Drawing {
       and is_outcome(result.sheet, step, result.stages[index], program)
   }
 
+  claim keeps_sides(result.sheet, program.steps)
+
   var sheet = Sheet(program.start, program.measurements)
   var unfixed = Unfixed(), crossing_angles = Map<Point, F64>()
   var stages: ProofOnly<List<Sheet>> = proof_only([])
@@ -56,6 +58,8 @@ pub fn draw(program: Program) -> Drawing {
     invariant every at, done in program.steps[..index] {
       is_outcome(sheet, done, stages[at], program)
     }
+
+    invariant keeps_sides(sheet, program.steps[..index])
 
     stages = proof_only(stages + [sheet])
     if step.needs().first_where(point => not sheet.has(point)) is some(missing) {
@@ -92,6 +96,15 @@ spec fn is_outcome(sheet: Sheet, step: Step, stage: Sheet, program: Program) -> 
     identical(sheet.places.get(step.point), some(crossing.place))
   } else {
     not sheet.has(step.point)
+  }
+}
+
+// The sides of each step that was drawn hold on the finished sheet.
+spec fn keeps_sides(sheet: Sheet, steps: [Step]) -> Bool {
+  every step in steps {
+    if sheet.has(step.point) {
+      every side in step.sides { sheet.keeps_side(side) }
+    }
   }
 }
 

@@ -15,6 +15,21 @@ pub fn Plan.points(self) -> List<Point> {
   points.keys().sorted()
 }
 
+// A plan gives the sides that it states, and obtuse ones for the order of its alignments.
+pub spec fn Plan.gives(self, side: Side) -> Bool {
+  @sides.has(side)
+    or (side.kind == :obtuse and any _, measurement in @measurements {
+      measurement is :aligned(row)
+        and row.has(side.first)
+        and row.has(side.second)
+        and row.has(side.third)
+    })
+}
+
+pub spec fn Plan.aligns(self, row: [Point]) -> Bool {
+  any _, measurement in @measurements { measurement is :aligned(points) and points == row }
+}
+
 type Draft {
   labeled: Measurements = Map(),
   unlabeled: List<Measurement> = [],

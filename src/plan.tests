@@ -60,6 +60,7 @@ test "a mistake is reported with its line" {
   expect mistake_in("aligned A B") == "1: write this as in `aligned A B C`"
   expect mistake_in("parallel A B B C").contains("write `aligned`")
   expect mistake_in("perpendicular A B B A") == "1: a wall can't be perpendicular to itself"
+  expect mistake_in(each("A left of A B", "acute A B A", "obtuse B A A")) == "1: A is named twice"
   expect mistake_in("C left A B") == "1: write this as in `C left of A B`"
   expect mistake_in("distance base B 1") == "1: a point can't be named `base`"
   expect mistake_in("distance A-1 B 1").starts_with("1: `A-1` isn't a name")

@@ -132,6 +132,13 @@ fn Sheet.holds(self, side: Side, point: Point, place: Vec) -> Bool {
   is_decisive(@margin(side, point, place))
 }
 
+pub spec fn Sheet.keeps_side(self, side: Side) -> Bool {
+  @has(side.first)
+    and @has(side.second)
+    and @has(side.third)
+    and is_decisive(side.kind.margin(@at(side.first), @at(side.second), @at(side.third)))
+}
+
 // Returns how plainly a side would hold if `point` were put at `place`.
 pub fn Sheet.margin(self, side: Side, point: Point, place: Vec) -> F64 {
   side.kind.margin(

@@ -21,6 +21,15 @@ pub data Side { kind: Kind, first: Point, second: Point, third: Point }
 
 pub fn Side.points(self) -> List<Point> { [@first, @second, @third] }
 
+pub spec fn Side.mentions(self, point: Point) -> Bool {
+  point == @first or point == @second or point == @third
+}
+
+// The reader refuses any other side.
+pub spec fn Side.has_three_points(self) -> Bool {
+  @first != @second and @second != @third and @third != @first
+}
+
 // Returns whether this side puts `point` on the left of the line from `from` to `to`, or none if it
 // doesn't say. `C left of A B` also says `A left of B C`, `C right of B A`, and so on.
 pub fn Side.puts_left(self, point: Point, from: Point, to: Point) -> Bool? {
