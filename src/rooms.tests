@@ -102,3 +102,60 @@ pub fn Room.sufficient_plan(self, edit rng: Rng) -> List<Text> {
   rng.shuffle(edit lines)
   lines
 }
+
+// Returns a room of 4 to 7 corners, in millimeters, whose walls are roughly equal and bulge
+// outward.
+pub fn convex_room(edit rng: Rng) -> Room {
+  count = rng.between(4, 7)
+  var corners = List<(Int, Int)>()
+  for index in 0..count {
+    radians = F64(360 * index / count + rng.between(-10, 10)).to_radians()
+    radius = F64(rng.between(3600, 4400))
+    corners.push((whole(radius * radians.cos()), whole(radius * radians.sin())))
+  }
+
+  Room { corners }
+}
+
+fn whole(number: F64) -> Int { number.to_int() else panic("a room is small") }
+
+// Returns the distance between every two corners, in units of `meters`, and every side.
+pub fn Room.complete_plan(self, meters: F64 = 1) -> List<Text> {
+  var lines = List<Text>()
+  for a in 0..@corners.size {
+    for b in 0..a {
+      lines.push("distance {b} {a} {@length(a, b) * meters}")
+      for c in 0..b { lines.push(@side(a, c, b)) }
+    }
+  }
+
+  lines.filter(line => not line.is_empty())
+}
+
+// Returns the lines as an architect would get them. Each length is written to the millimeter and is
+// up to 3 mm off, and each angle is up to 0.1 degrees off.
+pub fn as_measured(lines: [Text], edit rng: Rng) -> List<Text> {
+  var measured = List<Text>()
+  for line in lines {
+    (subject, last) = line.cut_last(' ')
+    value = (last else continue).to_float() else 0.0
+    error = rng.float() * 2 - 1
+    measured.push(match line.cut(' ').0 {
+      "distance" => "{subject} {(value + error * 0.0025).to_fixed(3)}"
+      "angle" => "{subject} {(value + error * 0.095).to_fixed(2)}"
+      else => line
+    })
+  }
+
+  measured
+}
+
+// Returns the opposite of a side, or none if the line isn't a side.
+pub fn reversed_side(line: Str) -> Text? {
+  for (one, other) in [("left of", "right of"), ("acute", "obtuse")] {
+    if line.contains(one) { return line.replace(one, other) }
+    if line.contains(other) { return line.replace(other, one) }
+  }
+
+  none
+}

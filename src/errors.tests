@@ -1,0 +1,93 @@
+// Tries the rules in NOTES.md on rooms that were measured with small errors, or with a false side.
+import random { Rng }
+import ./auditor { audit }
+import ./compiler { compile }
+import ./drawing { Tolerance, draw }
+import ./plan { read_plan }
+import ./program { Program }
+import ./rooms { as_measured, convex_room, random_room, reversed_side }
+
+const usual = Tolerance { meters: 0.01, degrees: 0.5 }
+
+fn compiled(lines: [Text]) -> Program { compile(read_plan(lines.join("\n"))) }
+
+// Returns a plan that has enough to fix its room, and often has spare measurements of every kind.
+fn generous_plan(edit rng: Rng) -> List<Text> {
+  room = random_room(edit rng)
+  room.sufficient_plan(edit rng) + room.haphazard_plan(edit rng)
+}
+
+// However wrong a plan is, its drawing keeps its sides, and the verdict is what the auditor finds.
+fn expect_honest_drawing(lines: [Text]) {
+  program = compiled(lines)
+  drawing = draw(program)
+  points = read_plan(lines.join("\n")).points()
+  expect (drawing.sheet.places.keys() + drawing.unfixed.keys()).sorted() == points
+  expect drawing.sheet.places.size == program.steps.size + 2
+
+  var meters = 0.0, degrees = 0.0
+  for line in lines {
+    if line.is_empty() { continue }
+    match audit(line, drawing.sheet.places) {
+      :meters(off_by) => meters = max(meters, off_by)
+      :degrees(off_by) => degrees = max(degrees, off_by)
+      :side(holds) => expect holds
+      :not_drawn => expect not drawing.unfixed.is_empty()
+    }
+  }
+
+  // The tolerances that are tried are just above and just below the worst errors.
+  enough = Tolerance { meters, degrees }
+  has_directions =
+    program.measurements.all((_, each_one) => drawing.examine(each_one) is not :no_direction)
+  expect drawing.is_good(program, enough) == (drawing.unfixed.is_empty() and has_directions)
+  if meters > 1e-6 {
+    expect not drawing.is_good(program, Tolerance { ..enough, meters: meters - 1e-6 })
+  }
+
+  if degrees > 1e-6 {
+    expect not drawing.is_good(program, Tolerance { ..enough, degrees: degrees - 1e-6 })
+  }
+}
+
+test "with an error in every value, the sides hold and the verdict is exact" (seed: u64) {
+  var rng = random.new(seed)
+  lines = generous_plan(edit rng)
+  expect_honest_drawing(as_measured(lines, edit rng))
+}
+
+test "with false sides too, the sides hold and the verdict is exact" (seed: u64) {
+  var rng = random.new(seed)
+  var lines = generous_plan(edit rng)
+  if rng.chance(0.5) { lines = as_measured(lines, edit rng) }
+  for edit line in lines {
+    if rng.chance(0.15) and reversed_side(line) is some(false_side) { line = false_side }
+  }
+
+  expect_honest_drawing(lines)
+}
+
+test "with errors of 3 mm, an ordinary room is drawn in full and is true to 2 cm" (seed: u64) {
+  var rng = random.new(seed)
+  room = convex_room(edit rng)
+  lines = as_measured(room.complete_plan(meters: 0.001), edit rng)
+  drawing = draw(compiled(lines))
+  expect drawing.unfixed.is_empty()
+  for a in 0..room.corners.size {
+    for b in 0..a {
+      truth = "distance {a} {b} {room.length(a, b) / 1000}"
+      expect audit(truth, drawing.sheet.places) is :meters(off_by) and off_by < 0.02
+    }
+  }
+}
+
+test "a room whose every diagonal was measured isn't passed with a false side" (seed: u64) {
+  var rng = random.new(seed)
+  var lines = as_measured(convex_room(edit rng).complete_plan(meters: 0.001), edit rng)
+  rng.shuffle(edit lines)
+  index = lines.find_where(line => line.contains(" of ")) else panic("a convex room has sides")
+  lines[index] = reversed_side(lines[index]) else panic("that's a side")
+  program = compiled(lines)
+  expect not draw(program).is_good(program, usual)
+  expect_honest_drawing(lines)
+}
