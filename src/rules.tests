@@ -8,7 +8,7 @@ import ./listing { read_program, write_program }
 import ./plan { read_plan }
 import ./program { Program }
 import ./report { report }
-import ./rooms { Room, random_room }
+import ./rooms { Room, random_room, reversed_side }
 
 const tight = Tolerance { meters: 1e-6, degrees: 1e-5 }
 
@@ -47,6 +47,24 @@ test "whatever was measured, each point is in its true place or is named" (seed:
   expect drawing.is_good(program, tight) == drawing.unfixed.is_empty()
   expect program.measurements == plan.measurements
 }
+
+test "the coordinates that are printed are the true ones, as seen from any base" (seed: u64) {
+  var rng = random.new(seed)
+  room = random_room(edit rng)
+  ends = rng.sample(List.filled_by(room.corners.size, index => index), 2)
+  (from, to) = (ends[0], ends[1])
+  program = compiled(room.sufficient_plan(edit rng) + ["base {from} {to}"])
+  printed = report(program, draw(program), tight)
+  for index, row in printed.lines()[2..2 + room.corners.size] {
+    [point, x, y] = row.words().list() else panic("a row has a point and two numbers")
+    expect index_of(point) == index
+    expect number(x).is_near(F64(room.dot(from, to, from, index)) / room.length(from, to), 0.00051)
+    expect number(y)
+      .is_near(F64(room.cross(from, to, from, index)) / room.length(from, to), 0.00051)
+  }
+}
+
+fn number(word: Str) -> F64 { word.to_float() else panic("a coordinate is a number") }
 
 test "the order of a plan's lines makes no difference" (seed: u64) {
   var rng = random.new(seed)
@@ -124,6 +142,35 @@ test "only the measurements that are blamed can close a gap" (seed: u64) {
         expect new_gap.is_near(gap, 1e-6)
       }
     }
+  }
+}
+
+test "the report names the side or the measurement that parted two curves" (seed: u64) {
+  var rng = random.new(seed)
+  sound = compiled(random_room(edit rng).sufficient_plan(edit rng))
+  for step in sound.steps {
+    for side in step.sides {
+      false_side = reversed_side(side.written()) else panic("every side has an opposite")
+      edited = write_program(sound).replace("where {side.written()}\n", "where {false_side}\n")
+      expect_gaps_blamed_on("`{false_side}`", read_program(edited))
+    }
+  }
+
+  for name, measurement in sound.measurements {
+    if measurement.value() is none { continue }
+    expect_gaps_blamed_on(" {name} = ", scaled(sound, name, 0.31))
+  }
+}
+
+fn expect_gaps_blamed_on(culprit: Str, program: Program) {
+  printed = report(program, draw(program), tight)
+  for index, step in program.steps {
+    if gap_at(program, index) is none { continue }
+    expect printed.lines().any(line => {
+      line.starts_with("  {step.point}: ")
+        and line.contains("fail to meet")
+        and line.contains(culprit)
+    })
   }
 }
 
