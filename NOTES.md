@@ -33,7 +33,8 @@
 - The measurements that are blamed for a miss are the step's own, and all those that set its centers
   in relation to each other. If a used distance joins the centers, that one stands for the rest.
   Otherwise the list may include some that make no difference.
-- For an unfixed point with many curves, one pair is reported for each kind of trouble.
+- For an unfixed point with many curves, one pair is reported for each kind of trouble. Curves that
+  fail to meet are a kind of their own, so no other trouble hides them.
 - An alignment is off by the most that a point strays from the line between its ends, or falls
   behind a point that should come before it. The tolerance in meters applies to both.
 - A measurement whose points aren't all fixed is listed as a check that couldn't be made.

@@ -60,11 +60,13 @@ fn troubles(steps: [Step], program: Program, sheet: Sheet) -> List<Text> {
   reasons.values()
 }
 
-type Complaint = fail_to_meet | ambiguous | wrong_side | says_too_little
+type Complaint = fail_to_meet | parallel | out_of_range | ambiguous | wrong_side | says_too_little
 
 fn complaint(trouble: Trouble) -> Complaint {
   match trouble {
-    :miss(:apart(_) | :nested(_) | :parallel | :out_of_range) => :fail_to_meet
+    :miss(:apart(_) | :nested(_)) => :fail_to_meet
+    :miss(:parallel) => :parallel
+    :miss(:out_of_range) => :out_of_range
     :ambiguous(_, _) => :ambiguous
     :wrong_side(_) => :wrong_side
     :miss(:same_shape) | :only_at_own_point | :no_direction(_) => :says_too_little

@@ -44,6 +44,35 @@ test "if no distance joins the centers, those that placed them are responsible" 
   ]
 }
 
+test "curves that fail to meet are reported even if two lines are parallel too" {
+  wall = "distance A B 4; distance B E 6; distance E F 2; aligned A B E F"
+  circles = "right-angle A C B; right-angle E C F"
+  [both] = reasons("{wall}; {circles}; right-angle C A B; right-angle C E F")
+    else panic("only C is unfixed")
+  expect both.contains("the line through A and the line through E are parallel")
+  expect both.contains("the line through E and the circle through A and B fail to meet by 6.000 m")
+}
+
+test "no other trouble hides circles that fail to meet" {
+  (side, other_trouble) =
+    each(("", "cross in two places"), ("obtuse A C B", "don't cross anywhere"))
+  [all] = reasons("{triangle}; distance C A 5; far: distance B C 10; {side}")
+    else panic("only C is unfixed")
+  expect all.contains("fail to meet by") and all.contains("far = 10")
+  expect all.contains(other_trouble)
+
+  // The two circles around A coincide, but that isn't worth saying beside the rest.
+  expect not all.contains("coincide")
+}
+
+test "a point that only a side mentions is to blame only if that side is broken" {
+  plan = "{triangle}; C left of A B; Z left of A C; Z right of A C"
+  expect reasons("{plan}; distance A Z 1; distance B Z 1")[0]
+    .ends_with("responsible: A-Z = 1, B-Z = 1, A-B = 4")
+  expect reasons("{plan}; distance A Z 3; distance B Z 3")[0]
+    .ends_with("responsible: A-Z = 3, B-Z = 3, A-C = 5, B-C = 3, A-B = 4, `C left of A B`")
+}
+
 test "sides that rule out both crossings are named" {
   expect reasons("{triangle}; C left of A B; obtuse A C B")[0]
     .contains("don't cross anywhere that fits `C left of A B` and `obtuse A C B`")
