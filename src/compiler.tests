@@ -40,4 +40,23 @@ test "a shallow crossing is passed over, and its measurement becomes a check" {
   expect program.checks() == ["A-D"]
 }
 
+test "the start is the base, if that was measured" {
+  expect order("{triangle}; C left of A B; base C B") == "start B-C; A by A-B A-C"
+}
+
+test "among clear crossings, the one that takes the fewest measurements goes first" {
+  // C is on a line through B that's square to A B, by way of two measurements. It crosses the
+  // circle around B at 90 degrees, and the circle around A at less.
+  plan = "distance A B 4; parallel A B X Y; perpendicular X Y B C; C left of A B"
+
+  // The circles cross at 31 degrees in the first room, and at 29 in the second.
+  expect order("{plan}; distance A C 7.766; distance B C 6.657") == "start A-B; C by A-C B-C"
+  expect order("{plan}; distance A C 8.251; distance B C 7.216").contains("perpendicular")
+}
+
+test "an alignment that gives a line counts as used" {
+  expect order("distance A B 4; aligned A M B; distance A M 1")
+    == "start A-B; M by A-M aligned-A-M-B"
+}
+
 expect compiled("right-angle A B C") fails NoDistance { points: ["A", "B", "C"] }

@@ -54,6 +54,11 @@ test "aligned points keep their order" {
   expect place_of("E", "aligned A B E; distance B E 1") == "5.000 0.000"
   expect place_of("E", "aligned E A B; distance B E 5") == "-1.000 0.000"
   expect place_of("E", "aligned A E B; distance B E 5") == "none"
+
+  // The side is about a point's nearest neighbors, and not the ends of the row.
+  expect place_of("N", "aligned A M N B; distance A M 2; distance M N 1") == "3.000 0.000"
+  expect place_of("N", "aligned A M N B; distance A M 2; distance B N 3") == "none"
+  expect place_of("N", "aligned A M B N; distance A M 2; distance B N 1") == "5.000 0.000"
 }
 
 test "an alignment passes its direction to the walls along it" {

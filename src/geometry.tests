@@ -48,6 +48,8 @@ test "shapes that don't meet say why, and by how much" {
   expect crossings(circle(0, 0, 1), circle(5, 0, 2)) fails :apart(gap) and gap == 2
   expect crossings(circle(0, 0, 1), circle(1, 0, 5)) fails :nested(gap) and gap == 3
   expect crossings(circle(0, 0, 1), circle(0, 0, 1)) fails :same_shape
+  expect crossings(circle(0.3, 0, 1), circle(0.1 + 0.2, 0, 1)) fails :same_shape
+  expect crossings(level_line(0), :line(vec2(10.0, 0.001), vec2(1.0, 0.0))) fails :parallel
   expect crossings(circle(0, 0, 1), level_line(4)) fails :apart(gap) and gap == 3
   expect crossings(level_line(0), level_line(1)) fails :parallel
   expect crossings(circle(0, 0, 1e200), level_line(0)) fails :out_of_range

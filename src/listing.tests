@@ -65,6 +65,7 @@ test "an edit that breaks a rule is refused" {
     == "24: the checks have to be the inputs that no step uses: A-C, D-E"
   expect mistake_after("unfixed E", "unfixed F") == "25: E is neither fixed nor listed as unfixed"
   expect mistake_after("unfixed E", "unfixed D") == "21: D is both fixed and unfixed"
+  expect mistake_after("it lies", "it\u{1b}lies") == "21: expected a reason in plain text"
   expect mistake_after("input east", "input A-B") == "8: two inputs are named A-B"
   expect mistake_after("program 1", "program 2") == "1: expected `riscar program 1`"
   expect mistake_after("fix D", "fox D") == "16: expected a line that begins with `end`"

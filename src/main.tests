@@ -121,6 +121,7 @@ test "a compiled program draws what its plan does, and takes other values" with 
     values = "--set A-B=12 --set C-D=12 --set B-C=5 --set D-A=5,0 --set A-C=13 --set B-D=13"
     larger = run_command("run program {values}")
     expect larger.exit_code == 0 and larger.stdout.contains("C      12.000  5.000")
+    expect run_command("run room {values}") == larger
     expect run_command("run program --set D=") == refusal("--set: no measurement is named `D`")
     expect run_command("compile program") == refusal("that's a program already")
   })
@@ -182,6 +183,10 @@ test "a shallow crossing is pointed out" with scenarios {
   with_tool(() => {
     outcome = run_command("run -", input: thin)
     expect outcome.exit_code == 0 and outcome.stdout.contains(warning)
+
+    // These circles cross at 4.9 degrees, and then at 5.1.
+    expect run_command("run - --set B-C=2.0037", input: thin).stdout.contains("Sensitive")
+    expect not run_command("run - --set B-C=2.004", input: thin).stdout.contains("Sensitive")
   })
 }
 
@@ -196,6 +201,20 @@ test "a step that was edited to break its own measurement is shown up" with scen
     edited = run_command("compile -", input: corner).stdout.replace("then right", "then left")
     outcome = run_command("run -", input: edited)
     expect outcome.exit_code == 1 and outcome.stdout.contains(shown)
+
+    // It's shown even if it's within the tolerance.
+    slight = run_command("run - --set A-B-C=90.1", input: edited)
+    expect slight.exit_code == 0 and slight.stdout.ends_with("89.90°  -0.20°  ok\n")
+  })
+}
+
+test "a wall whose ends fall in one place disagrees, whatever the tolerance" with scenarios {
+  twins = "distance A B 4\ndistance A C 5\ndistance B C 3\nC left of A B\n"
+    + "distance A D 5\ndistance B D 3\nD left of A B\nparallel A B C D\nperpendicular A B C D"
+  with_tool(() => {
+    outcome = run_command("run - --angle-tolerance 180", input: twins)
+    expect outcome.exit_code == 1
+    expect outcome.stdout.ends_with("DISAGREES, as two of its points are in one place\n")
   })
 }
 

@@ -1,5 +1,6 @@
 import ./plan { read_plan }
 import ./side { Side }
+import ./step { Way }
 
 const start = Start { wall: Wall { from: "A", to: "B" }, by: "A-B" }
 
@@ -37,4 +38,31 @@ test "a step can't use a measurement of something else" {
     "B-C"
   )
   expect Program(measurements(), Start { ..start, by: "B-C" }) fails :unsuitable("B-C")
+}
+
+test "a curve turns only in a way that its measurement allows" {
+  (line, allowed) = each(
+    ("distance B C 3", ""),
+    ("angle A B C 60", "left right"),
+    ("right-angle A B C", "square"),
+    ("perpendicular A B C D", "square"),
+    ("parallel A B C D", "straight"),
+    ("aligned A B C", "straight"),
+  )
+  given = read_plan("distance A B 4\ndistance A C 5\nright-angle B A C\nm: {line}").measurements
+  turn = Turn { way: each(Way.all), by: "m" }
+  is_arc = each(false, true)
+  earlier = Turn { way: :square, by: "right-angle-B-A-C" }
+  curve: Curve = if is_arc {
+    :arc(start.wall, turn)
+  } else {
+    :line("B", start.wall, [earlier, turn])
+  }
+
+  var program = Program(given, start)
+  if allowed.contains(turn.way.name) and not (is_arc and turn.way == :straight) {
+    expect program.add(step_to_c(curve)) succeeds
+  } else {
+    expect program.add(step_to_c(curve)) fails :unsuitable("m")
+  }
 }

@@ -39,3 +39,11 @@ test "a line from the end of an arc's chord meets the arc in just one other plac
   expect locate_c(arc, :line("A", front, [Turn { way: :right, by: "A-B-C" }]), []) == "2.00 2.00"
   expect locate_c(arc, :line("A", front, []), []) fails :only_at_own_point
 }
+
+test "two points are in one place only if they differ by rounding, at the drawing's size" {
+  var sheet = Sheet(Start { wall: front, by: "A-B" }, read_plan("distance A B 4").measurements)
+  sheet.put("C", vec2(4.0, 1e-6))
+  expect sheet.direction(Wall { from: "B", to: "C" }) == vec2(0.0, 1.0)
+  sheet.put("D", vec2(1e9, 0.0))
+  expect sheet.direction(Wall { from: "B", to: "C" }) is none
+}
