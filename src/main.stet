@@ -74,6 +74,7 @@ fn run(file: Path?, options: Run) -> Exit {
   // A run is good exactly when the drawing that it reported is, by the tolerances that were asked.
   claim if succeeds {
     last report.report(reported, shown, allowed) returned _
+      and identical(shown, drawing.draw(reported))
       and identical(allowed.meters, options.tolerance)
       and identical(allowed.degrees, options.angle_tolerance)
       and (result == :good) == shown.is_good(reported, allowed)
