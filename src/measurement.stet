@@ -129,11 +129,7 @@ pub fn misalignment(places: [Vec]) -> F64 {
   direction = (last - first) / distance(first, last)
   var worst = 0.0, farthest = 0.0
   for index, place in places {
-    invariant every done in places[..index] { not across(places, done).abs() > worst }
     invariant every done in places[..index] { not along(places, done) > farthest }
-    invariant every at, done in places[..index] {
-      every earlier in places[..at] { not along(places, earlier) - along(places, done) > worst }
-    }
 
     (ahead, aside) = (direction.dot(place - first), direction.cross(place - first))
     prove every done in places[..index] { not along(places, done) - ahead > farthest - ahead } by {

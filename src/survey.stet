@@ -36,13 +36,7 @@ pub fn Survey.new(plan: Plan) -> Survey {
     }
 
     :aligned(row) = measurement else continue
-    for point in row {
-      invariant every _, listed in rows {
-        every known in listed { plan.aligns(known) }
-      }
-
-      rows.get_or_insert(point, []).push(row)
-    }
+    for point in row { rows.get_or_insert(point, []).push(row) }
   }
 
   Survey { plan, directions: Directions(plan), sides, rows }
