@@ -11,7 +11,7 @@
 1. Each step uses only points that were constructed earlier, and no point is constructed twice.
 2. Every measurement is either used or listed as a check. None is dropped, and none is both.
 3. A point is never guessed. It gets coordinates only if exactly one crossing fits the stated
-   sides, and every point without coordinates is named.
+   sides, and every point without coordinates is named. No drawing goes against a stated side.
 4. A drawing is never passed as good while it disagrees with a measurement.
 5. Circles that fail to meet are reported with the measurements responsible.
 6. The order of a plan's lines makes no difference.
