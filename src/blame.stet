@@ -13,7 +13,7 @@ pub fn suspects(program: Program, step: Step, points: [Point]) -> Suspects {
     if step.uses_measurement(name) { result.measurements.has(name) }
   }
 
-  // A spare measurement is never blamed, since it had no part in the drawing.
+  // Any other measurement that's blamed is one that the program uses.
   claim every name: Text {
     if result.measurements.has(name) { had_a_part(name, program, step) }
   }

@@ -116,6 +116,12 @@ pub type Finding =
   | no_direction  // Two of its points were drawn in the same place.
 
 pub fn Drawing.examine(self, measurement: Measurement) -> Finding {
+  claim every tolerance: Tolerance {
+    if result.is_within(tolerance) {
+      @sheet.has_all(measurement.points()) and keeps(@sheet, measurement, tolerance)
+    }
+  }
+
   points = measurement.points()
   if points.first_where(point => not @sheet.has(point)) is some(missing) {
     return :missing_point(missing)

@@ -40,10 +40,14 @@ table Exit    | code: u8 {
 }
 
 type Stop { exit: Exit, message: Text }
+  claim @exit != :good
 
 fn main() -> u8 {
   // A run that's flawed, or that stops early, never exits with 0.
   claim if run called { (result == 0) == (run returned :good) }
+  claim if result == 0 {
+    run returned :good or compile returned :good or cli.report returned 0
+  }
 
   command = cli.read<Command>("riscar") catch e { return cli.report(e) }
   exit = match command {
