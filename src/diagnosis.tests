@@ -102,3 +102,14 @@ test "if no side would tell two crossings apart, none is suggested" {
   expect reasons("{wall}; angle B A P 25.35; angle M P B 71.57; P left of A B; P left of M B")[0]
     .ends_with("no side about A, B, M tells them apart, so it needs another measurement")
 }
+
+test "the side that says which way an angle opens is blamed along with the angle" {
+  corner = "distance A B 4; distance B C 3; right-angle A B C; C left of A B"
+  plan = "{corner}; angle B C D 60; distance A D 1; acute A D C"
+  expect reasons("{plan}; D left of B C").is_empty()
+  expect reasons("{plan}; D right of B C") == [
+    "D: the circle around A and the line through C fail to meet by 3.598 m; "
+      + "responsible: A-D = 1, B-C-D = 60, B-C = 3, right-angle-A-B-C, A-B = 4, "
+      + "`C left of A B`, `D right of B C`",
+  ]
+}
