@@ -32,7 +32,8 @@
   on neither side of it. An alignment's order appears in steps and messages as `obtuse` sides.
 - The measurements that are blamed for a miss are the step's own, and all those that set its centers
   in relation to each other. If a used distance joins the centers, that one stands for the rest.
-  Otherwise the list may include some that make no difference.
+  Otherwise the list may include some that make no difference. The sides that placed those centers
+  are blamed too, and so is the side that says which way a blamed angle opens.
 - For an unfixed point with many curves, one pair is reported for each kind of trouble. Curves that
   fail to meet are a kind of their own, so no other trouble hides them.
 - An alignment is off by the most that a point strays from the line between its ends, or falls

@@ -1,5 +1,5 @@
 // Traces a step that fails back to the measurements responsible.
-import ./measurement { Point }
+import ./measurement { Measurement, Point }
 import ./program { Program }
 import ./side { Side }
 import ./step { Step }
@@ -7,8 +7,9 @@ import ./step { Step }
 // A side that's stated the wrong way round folds a figure over, so sides can be at fault too.
 pub data Suspects { measurements: List<Text>, sides: List<Side> }
 
-// Returns a step's own measurements, and whatever set `points` in relation to each other.
-pub fn suspects(program: Program, step: Step, points: [Point]) -> Suspects {
+// Returns a step's own measurements, and whatever set `points` in relation to each other. `stated`
+// has the sides that may have said which way an angle opens.
+pub fn suspects(program: Program, step: Step, points: [Point], stated: [Side]) -> Suspects {
   claim every name: Text {
     if step.uses_measurement(name) { result.measurements.has(name) }
   }
@@ -18,7 +19,7 @@ pub fn suspects(program: Program, step: Step, points: [Point]) -> Suspects {
     if result.measurements.has(name) { had_a_part(name, program, step) }
   }
 
-  var names = Set.of(step.measurements()), figure = Set.of(points), sides = List<Side>()
+  var names = Set.of(step.measurements()), figure = Set.of(points), sides = Set<Side>()
 
   // Going backward, each point of the figure is replaced by those that it was drawn from. Where the
   // whole figure lies doesn't matter, so this ends when it's one point, or two at a known distance.
@@ -46,7 +47,19 @@ pub fn suspects(program: Program, step: Step, points: [Point]) -> Suspects {
   }
 
   if figure.size > 1 { names.add(program.start.by) }
-  Suspects { measurements: names.keys(), sides }
+  measurements = names.keys()
+  sides.extend(openings(measurements.map(name => program.measurements[name]), stated))
+  Suspects { measurements, sides: sides.keys() }
+}
+
+// Returns the sides that say which way the angles among `measurements` open. One of them turns a
+// line even before its own three points are fixed, so it needn't be among the sides of a step.
+fn openings(measurements: [Measurement], sides: [Side]) -> List<Side> {
+  angles = measurements.filter(measurement => measurement is :angle(_, _, _, _))
+  if angles.is_empty() { return [] }
+
+  corners = Set.of(angles.map(angle => angle.points().sorted()))
+  sides.filter(side => side.kind is :left | :right and corners.has(side.points().sorted()))
 }
 
 fn radius_from(step: Step, point: Point) -> Text? {

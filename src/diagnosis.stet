@@ -20,7 +20,7 @@ pub fn unfixed_points(plan: Plan, survey: Survey, program: Program, sheet: Sheet
     unfixed[point] = match curves {
       [] => ["no line or circle leads to it from the points that are fixed"]
       [only] => ["it lies on {explain.describe(only)}, but needs a second line or circle"]
-      else => troubles(survey.steps(point, curves, sheet), program, sheet)
+      else => troubles(survey.steps(point, curves, sheet), plan, program, sheet)
     }
   }
 
@@ -41,13 +41,13 @@ pub fn unfixed_points(plan: Plan, survey: Survey, program: Program, sheet: Sheet
 
 // A point with many curves has very many pairs of them, so one pair stands for each kind of
 // trouble.
-fn troubles(steps: [Step], program: Program, sheet: Sheet) -> List<Text> {
+fn troubles(steps: [Step], plan: Plan, program: Program, sheet: Sheet) -> List<Text> {
   var reasons = Map<Complaint, Text>()
   for step in steps {
     _ = sheet.locate(step, program.measurements) catch trouble {
       kind = complaint(trouble)
       if not reasons.has(kind) {
-        reasons[kind] = explain.trouble_with(step, trouble, program, sheet)
+        reasons[kind] = explain.trouble_with(step, trouble, program, sheet, plan.sides)
       }
 
       continue

@@ -68,7 +68,7 @@ pub fn draw(program: Program) -> Drawing {
     }
 
     crossing = sheet.locate(step, program.measurements) catch trouble {
-      unfixed[step.point] = [explain.trouble_with(step, trouble, program, sheet)]
+      unfixed[step.point] = [explain.trouble_with(step, trouble, program, sheet, program.sides())]
       continue
     }
 

@@ -7,10 +7,16 @@ import ./sheet { Sheet, Trouble }
 import ./side { Side, is_decisive }
 import ./step { Curve, Step }
 
-pub fn trouble_with(step: Step, trouble: Trouble, program: Program, sheet: Sheet) -> Text {
+pub fn trouble_with(
+  step: Step,
+  trouble: Trouble,
+  program: Program,
+  sheet: Sheet,
+  stated: [Side],
+) -> Text {
   curves = "{describe(step.first)} and {describe(step.second)}"
   figure = if trouble is :wrong_side(_) { step.needs() } else { step.drawn_from() }
-  suspects = describe_suspects(blame.suspects(program, step, figure), program.measurements)
+  suspects = describe_suspects(blame.suspects(program, step, figure, stated), program.measurements)
   match trouble {
     :miss(miss) => "{curves} {describe_miss(miss)}; {suspects}"
     :ambiguous(one, other) => {

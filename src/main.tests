@@ -253,3 +253,12 @@ test "input that can't be used is refused" with scenarios {
     expect run_command("run room --tolerance -1").exit_code == 2
   })
 }
+
+test "a saved program blames the side that opens an angle, as its plan does" with scenarios {
+  with_tool(() => {
+    write_file("plan", "distance A B 4\nangle A B C 30\ndistance A C 5\nC left of A B")
+    write_file("program", run_command("compile plan").stdout)
+    blamed = "responsible: A-C = 1, A-B-C = 30, A-B = 4, `C left of A B`\n"
+    expect run_command("run {each("plan", "program")} --set A-C=1").stdout.contains(blamed)
+  })
+}

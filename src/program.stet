@@ -1,6 +1,7 @@
 // A construction program. Only this module can add a step, whether the step comes from the
 // compiler or from a file, so its rules hold for every program that's run.
 import ./measurement { Measurements, Point, Wall }
+import ./side { Side }
 import ./step { Curve, Step, Turn }
 
 // The first two points are put down a measured distance apart.
@@ -89,6 +90,8 @@ pub fn Program.with_inputs(self, measurements: Measurements) -> Program {
 }
 
 pub fn Program.fixes(self, point: Point) -> Bool { @fixed.has(point) }
+
+pub fn Program.sides(self) -> List<Side> { @steps.flat_map(step => step.sides) }
 
 fn check_curve(measurements: Measurements, curve: Curve, point: Point) {
   match curve {

@@ -1,5 +1,4 @@
 import ./plan { read_plan }
-import ./side { Side }
 import ./step { Way }
 
 const start = Start { wall: Wall { from: "A", to: "B" }, by: "A-B" }
