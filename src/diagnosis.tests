@@ -113,3 +113,13 @@ test "the side that says which way an angle opens is blamed along with the angle
       + "`C left of A B`, `D right of B C`",
   ]
 }
+
+test "a measurement is blamed if it moved a point by which a side chose a crossing" {
+  landmark = "distance A X 3; X left of A B; C left of A X"
+  corners = "{triangle}; distance A Y 3; distance B Y 5; Y left of A B"
+  plan = "{landmark}; {corners}; distance C D 2.5; distance Y D 2.5; D left of Y C"
+  expect reasons("{plan}; distance B X 1.5").is_empty()
+
+  [reason] = reasons("{plan}; distance B X 6.9") else panic("only D is unfixed")
+  expect reason.contains("fail to meet by 2.211 m") and reason.contains("B-X = 6.9")
+}
