@@ -21,8 +21,9 @@ pub fn suspects(program: Program, step: Step, points: [Point], stated: [Side]) -
 
   var names = Set.of(step.measurements()), figure = Set.of(points), sides = Set<Side>()
 
-  // Going backward, each point of the figure is replaced by those that it was drawn from. Where the
-  // whole figure lies doesn't matter, so this ends when it's one point, or two at a known distance.
+  // Going backward, each point of the figure is replaced by those that it was drawn from, and those
+  // by which its sides chose a crossing. Where the whole figure lies doesn't matter, so this ends
+  // when it's one point, or two at a known distance.
   for earlier in reverse program.steps {
     invariant every name: Text {
       if step.uses_measurement(name) { names.has(name) }
@@ -43,7 +44,7 @@ pub fn suspects(program: Program, step: Step, points: [Point], stated: [Side]) -
 
     names.extend(earlier.measurements())
     sides.extend(earlier.sides)
-    figure.extend(earlier.drawn_from())
+    figure.extend(earlier.needs())
   }
 
   if figure.size > 1 { names.add(program.start.by) }
