@@ -123,3 +123,14 @@ test "a measurement is blamed if it moved a point by which a side chose a crossi
   [reason] = reasons("{plan}; distance B X 6.9") else panic("only D is unfixed")
   expect reason.contains("fail to meet by 2.211 m") and reason.contains("B-X = 6.9")
 }
+
+test "a miss of a millimeter doesn't hide a distance that's ten times too long" {
+  plan = "{triangle}; C left of A B; distance A D 1.999; distance B D 2; D right of A C"
+  expect reasons("{plan}; distance C D 3.6; acute A C D").is_empty()
+  expect reasons("{plan}; distance C D 36; acute A C D") == [
+    "D: the circle around A and the circle around B fail to meet by 0.001 m; "
+      + "responsible: A-D = 1.999, B-D = 2, A-B = 4 / "
+      + "the circle around A and the circle around C fail to meet by 29.001 m, as one is inside "
+      + "the other; responsible: A-D = 1.999, C-D = 36, A-C = 5",
+  ]
+}
