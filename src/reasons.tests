@@ -1,8 +1,9 @@
 // Spoils plans that were sound, and asks whether the reasons that are given lead to the mistake.
 import random { Rng }
 import ./compiler { compile }
+import ./drawing { draw }
 import ./plan { read_plan }
-import ./rooms { random_room, reversed_side }
+import ./rooms { as_measured, random_room, reversed_side }
 
 fn reasons(lines: [Text]) -> List<Text> {
   compile(read_plan(lines.join("\n"))).unfixed.values().flat_map(texts => texts)
@@ -35,6 +36,52 @@ test "if one line of a plan is false, it's blamed for every crossing that's lost
         "wrong = ",
         others + ["wrong: {line.cut_last(' ').0} {0.37 + rng.float() * 20}"],
       )
+    }
+  }
+}
+
+data Tape { name: Text, from: Text, to: Text, meters: F64 }
+
+// Returns the lines as they'd be measured, but with some distances ten times too long or short.
+// Each distance is labeled, and is listed as a Tape too.
+fn with_blunders(exact: [Text], edit rng: Rng) -> (List<Text>, List<Tape>) {
+  var lines = as_measured(exact, edit rng), tapes = List<Tape>()
+  for index, edit line in lines {
+    ["distance", from, to, value] = line.words().list() else continue
+    factor = if rng.chance(0.8) { 1.0 } else if rng.chance(0.5) { 10.0 } else { 0.1 }
+    meters = (value.to_float() else panic("a distance has a value")) * factor
+    tape = Tape { name: "m{index}", from, to, meters }
+    line = "{tape.name}: distance {tape.from} {tape.to} {meters}"
+    tapes.push(tape)
+  }
+
+  (lines, tapes)
+}
+
+fn Tape.other_end(self, point: Str) -> Text? {
+  if point == @from { @to } else if point == @to { @from } else { none }
+}
+
+fn is_impossible(a: F64, b: F64, c: F64) -> Bool { 2 * max(a, max(b, c)) > a + b + c + 1e-6 }
+
+fn Tape.is_blamed(self, texts: [Text]) -> Bool {
+  texts.any(text => text.contains("fail to meet") and text.contains(" {@name} = "))
+}
+
+test "whichever two circles of an unfixed point miss, both their radii are blamed" (seed: u64) {
+  var rng = random.new(seed)
+  exact = random_room(edit rng).complete_plan().filter(_ => rng.chance(0.6))
+  (lines, tapes) = with_blunders(exact + ["distance 0 1 3"], edit rng)
+  drawing = draw(compile(read_plan(lines.join("\n"))))
+  for point, texts in drawing.unfixed {
+    circles =
+      tapes.filter_map(tape => (tape, try drawing.sheet.places.get(try tape.other_end(point))))
+    for (one, center) in circles {
+      for (other, other_center) in circles {
+        if is_impossible(one.meters, other.meters, (center - other_center).length()) {
+          expect one.is_blamed(texts)
+        }
+      }
     }
   }
 }
