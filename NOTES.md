@@ -34,8 +34,8 @@
   in relation to each other. If a used distance joins the centers, that one stands for the rest.
   Otherwise the list may include some that make no difference. The sides that placed those centers
   are blamed too, and so is the side that says which way a blamed angle opens.
-- For an unfixed point with many curves, one pair is reported for each kind of trouble. Curves that
-  fail to meet are a kind of their own, so no other trouble hides them.
+- For an unfixed point with many curves, one pair is reported for each kind of trouble. But a pair
+  that fails to meet is left out only if all that it would blame has been blamed for another miss.
 - An alignment is off by the most that a point strays from the line between its ends, or falls
   behind a point that should come before it. The tolerance in meters applies to both.
 - A measurement whose points aren't all fixed is listed as a check that couldn't be made.

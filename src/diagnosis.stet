@@ -1,9 +1,11 @@
 // Names the points that the compiler couldn't fix, and says what's in the way of each.
+import ./blame { Suspects }
 import ./directions { way_of_angle }
 import ./explain
 import ./plan { Plan }
 import ./program { Program, Unfixed }
 import ./sheet { Sheet, Trouble }
+import ./side { Side }
 import ./step { Curve, Step }
 import ./survey { Survey }
 
@@ -39,25 +41,51 @@ pub fn unfixed_points(plan: Plan, survey: Survey, program: Program, sheet: Sheet
   unfixed
 }
 
-// A point with many curves has very many pairs of them, so one pair stands for each kind of
-// trouble.
 fn troubles(steps: [Step], plan: Plan, program: Program, sheet: Sheet) -> List<Text> {
-  var reasons = Map<Complaint, Text>()
-  for step in steps {
-    _ = sheet.locate(step, program.measurements) catch trouble {
-      kind = complaint(trouble)
-      if not reasons.has(kind) {
-        reasons[kind] = explain.trouble_with(step, trouble, program, sheet, plan.sides)
-      }
+  var obstacles = Obstacles {}
+  for step in steps { obstacles.consider(step, plan, program, sheet) }
+  obstacles.reasons()
+}
 
-      continue
-    }
+// What's in the way of one point. A point with many curves has very many pairs of them, so one pair
+// stands for each kind of trouble. A miss stands only for those that blame nothing more.
+type Obstacles {
+  found: List<(Complaint, Text)> = [],
+  blamed: Set<Text> = Set(),
+  blamed_sides: Set<Side> = Set(),
+}
 
-    panic("the compiler stops only when no step is left")
+fn Obstacles.consider(edit self, step: Step, plan: Plan, program: Program, sheet: Sheet) {
+  trouble = trouble_of(step, program, sheet)
+  kind = complaint(trouble)
+  is_news = if kind == :fail_to_meet {
+    @blame(blame.suspects(program, step, step.drawn_from(), plan.sides))
+  } else {
+    not @found.any(((known, _)) => known == kind)
   }
 
-  if reasons.size > 1 { reasons.retain((kind, _) => kind != :says_too_little) }
-  reasons.values()
+  if is_news {
+    @found.push((kind, explain.trouble_with(step, trouble, program, sheet, plan.sides)))
+  }
+}
+
+// Returns whether any of the suspects is new.
+fn Obstacles.blame(edit self, suspects: Suspects) -> Bool {
+  before = @blamed.size + @blamed_sides.size
+  @blamed.extend(suspects.measurements)
+  @blamed_sides.extend(suspects.sides)
+  @blamed.size + @blamed_sides.size > before
+}
+
+fn Obstacles.reasons(self) -> List<Text> {
+  @found.filter_map(((kind, reason)) => {
+    if kind == :says_too_little and @found.size > 1 { none } else { reason }
+  })
+}
+
+fn trouble_of(step: Step, program: Program, sheet: Sheet) -> Trouble {
+  _ = sheet.locate(step, program.measurements) catch trouble { return trouble }
+  panic("the compiler stops only when no step is left")
 }
 
 type Complaint = fail_to_meet | parallel | out_of_range | ambiguous | wrong_side | says_too_little

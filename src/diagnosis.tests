@@ -131,6 +131,8 @@ test "a miss of a millimeter doesn't hide a distance that's ten times too long" 
     "D: the circle around A and the circle around B fail to meet by 0.001 m; "
       + "responsible: A-D = 1.999, B-D = 2, A-B = 4 / "
       + "the circle around A and the circle around C fail to meet by 29.001 m, as one is inside "
-      + "the other; responsible: A-D = 1.999, C-D = 36, A-C = 5",
+      + "the other; responsible: A-D = 1.999, C-D = 36, A-C = 5 / "
+      + "the circle around B and the circle around C fail to meet by 31.000 m, as one is inside "
+      + "the other; responsible: B-D = 2, C-D = 36, B-C = 3",
   ]
 }
