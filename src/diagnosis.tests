@@ -136,3 +136,14 @@ test "a miss of a millimeter doesn't hide a distance that's ten times too long" 
       + "the other; responsible: B-D = 2, C-D = 36, B-C = 3",
   ]
 }
+
+test "a side is suggested even if it has to be about a point that the step doesn't use" {
+  wall = "distance A B 7.2; distance A M 3.6; aligned A M B"
+  plan = "{wall}; angle B A P 25.35; angle M P B 71.57; P left of A B; P left of M B; "
+    + "distance A C 7; distance B C 5; C left of A B"
+  [reason] = reasons(plan) else panic("only P is unfixed")
+  expect reason.contains("; state `")
+
+  side = reason.split('`').get(each(1, 3)) else panic("two sides are suggested")
+  expect reasons("{plan}; {side}").is_empty()
+}
