@@ -3,7 +3,7 @@ import random { Rng }
 import ./compiler { compile }
 import ./drawing { draw }
 import ./plan { read_plan }
-import ./rooms { as_measured, random_room, reversed_side }
+import ./rooms { Room, as_measured, random_room, reversed_side }
 
 fn reasons(lines: [Text]) -> List<Text> {
   compile(read_plan(lines.join("\n"))).unfixed.values().flat_map(texts => texts)
@@ -80,6 +80,42 @@ test "whichever two circles of an unfixed point miss, both their radii are blame
       for (other, other_center) in circles {
         if is_impossible(one.meters, other.meters, (center - other_center).length()) {
           expect one.is_blamed(texts)
+        }
+      }
+    }
+  }
+}
+
+// Returns a plan that fixes all but the last corner, which has only some angles to go by.
+fn sighted_plan(room: Room, edit rng: Rng) -> List<Text> {
+  last = room.corners.size - 1
+  var lines = Room { corners: room.corners[..last] }.complete_plan()
+  for _ in 0..2 + rng.below(2) {
+    known = rng.sample(List.filled_by(last, index => index), 2)
+    (a, b) = (known[0], known[1])
+    lines.push(if rng.chance(0.6) { room.corner(a, last, b) } else { room.corner(a, b, last) })
+    lines.push(room.side(last, a, b))
+  }
+
+  lines
+}
+
+test "another measurement is asked for only if no side would do" (seed: u64) {
+  var rng = random.new(seed)
+  for _ in 0..20 {
+    room = random_room(edit rng)
+    (lines, last) = (sighted_plan(room, edit rng), room.corners.size - 1)
+    if not reasons(lines).any(reason => reason.contains("needs another measurement")) { continue }
+
+    for a in 0..last {
+      for b in 0..last {
+        if a == b { continue }
+        for side in [
+          room.side(last, a, b),
+          room.sharpness(a, last, b),
+          room.sharpness(last, a, b),
+        ] {
+          expect not compile(read_plan((lines + [side]).join("\n"))).fixes("{last}")
         }
       }
     }

@@ -51,7 +51,7 @@ pub fn Room.side(self, point: Int, from: Int, to: Int) -> Text {
   }
 }
 
-fn Room.sharpness(self, a: Int, b: Int, c: Int) -> Text {
+pub fn Room.sharpness(self, a: Int, b: Int, c: Int) -> Text {
   match @dot(b, a, b, c).sign() {
     1 => "acute {a} {b} {c}"
     -1 => "obtuse {a} {b} {c}"
