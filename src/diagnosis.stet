@@ -57,11 +57,11 @@ type Obstacles {
 
 fn Obstacles.consider(edit self, step: Step, plan: Plan, program: Program, sheet: Sheet) {
   trouble = trouble_of(step, program, sheet)
-  kind = complaint(trouble)
+  kind = complaint(trouble, step, sheet)
   is_news = if kind == :fail_to_meet {
     @blame(blame.suspects(program, step, step.drawn_from(), plan.sides))
   } else {
-    not @found.any(((known, _)) => known == kind)
+    not @has(kind)
   }
 
   if is_news {
@@ -77,9 +77,13 @@ fn Obstacles.blame(edit self, suspects: Suspects) -> Bool {
   @blamed.size + @blamed_sides.size > before
 }
 
+fn Obstacles.has(self, kind: Complaint) -> Bool { @found.any(((known, _)) => known == kind) }
+
 fn Obstacles.reasons(self) -> List<Text> {
-  @found.filter_map(((kind, reason)) => {
-    if kind == :says_too_little and @found.size > 1 { none } else { reason }
+  @found.filter_map(((kind, reason)) => match kind {
+    :says_too_little if @found.size > 1 => none
+    :no_side_helps if @has(:needs_side) => none
+    else => reason
   })
 }
 
@@ -88,14 +92,27 @@ fn trouble_of(step: Step, program: Program, sheet: Sheet) -> Trouble {
   panic("the compiler stops only when no step is left")
 }
 
-type Complaint = fail_to_meet | parallel | out_of_range | ambiguous | wrong_side | says_too_little
+type Complaint =
+  | fail_to_meet
+  | parallel
+  | out_of_range
+  | needs_side
+  | no_side_helps
+  | wrong_side
+  | says_too_little
 
-fn complaint(trouble: Trouble) -> Complaint {
+fn complaint(trouble: Trouble, step: Step, sheet: Sheet) -> Complaint {
   match trouble {
     :miss(:apart(_) | :nested(_)) => :fail_to_meet
     :miss(:parallel) => :parallel
     :miss(:out_of_range) => :out_of_range
-    :ambiguous(_, _) => :ambiguous
+    :ambiguous(one, other) => {
+      if explain.telling_side(step, one, other, sheet) is none {
+        :no_side_helps
+      } else {
+        :needs_side
+      }
+    }
     :wrong_side(_) => :wrong_side
     :miss(:same_shape) | :only_at_own_point | :no_direction(_) => :says_too_little
   }

@@ -66,24 +66,37 @@ fn describe_suspects(suspects: Suspects, measurements: Measurements) -> Text {
   "responsible: {(entries + suspects.sides.map(quoted)).join(", ")}"
 }
 
-// Suggests the pair of sides that tells two crossings apart most plainly.
 fn advice(step: Step, one: Vec, other: Vec, sheet: Sheet) -> Text {
+  side = telling_side(step, one, other, sheet) else {
+    drawn = sheet.places.keys().sorted().join(", ")
+    return "no side about {drawn} tells them apart, so it needs another measurement"
+  }
+
+  "state {quoted(side)} or {quoted(Side { ..side, kind: side.kind.opposite() })}"
+}
+
+// Returns the side that tells two crossings apart most plainly. It's about the points that the step
+// was drawn from if those will do, and takes in the others one by one if they won't.
+pub fn telling_side(step: Step, one: Vec, other: Vec, sheet: Sheet) -> Side? {
   point = step.point
-  landmarks = Set.of(step.drawn_from()).keys().sorted()
+  own = Set.of(step.drawn_from()).keys().sorted()
+  landmarks = own + sheet.places.keys().filter(drawn => not own.has(drawn))
   var choices = List<Side>()
   for index, to in landmarks {
+    if index >= own.size and not choices.is_empty() { break }
     for from in landmarks[..index] {
-      choices.push(Side { kind: :left, first: point, second: from, third: to })
-      choices.push(Side { kind: :acute, first: from, second: point, third: to })
-      choices.push(Side { kind: :acute, first: point, second: from, third: to })
-      choices.push(Side { kind: :acute, first: from, second: to, third: point })
+      for side in [
+        Side { kind: :left, first: point, second: from, third: to },
+        Side { kind: :acute, first: from, second: point, third: to },
+        Side { kind: :acute, first: point, second: from, third: to },
+        Side { kind: :acute, first: from, second: to, third: point },
+      ] {
+        if is_decisive(contrast(side, point, one, other, sheet)) { choices.push(side) }
+      }
     }
   }
 
-  choices.retain(side => is_decisive(contrast(side, point, one, other, sheet)))
-  best = choices.max_by(side => contrast(side, point, one, other, sheet))
-    else return "no side about {landmarks.join(", ")} tells them apart, so it needs another measurement"
-  "state {quoted(best)} or {quoted(Side { ..best, kind: best.kind.opposite() })}"
+  choices.max_by(side => contrast(side, point, one, other, sheet))
 }
 
 // This is positive only if the side holds at one place, and its opposite at the other.

@@ -100,6 +100,11 @@ fn sighted_plan(room: Room, edit rng: Rng) -> List<Text> {
   lines
 }
 
+fn fixes(lines: [Text], corner: Int) -> Bool {
+  compile(read_plan(lines.join("\n"))).fixes("{corner}")
+}
+
+// A side would do if it picks one crossing, and its opposite picks the other.
 test "another measurement is asked for only if no side would do" (seed: u64) {
   var rng = random.new(seed)
   for _ in 0..20 {
@@ -115,9 +120,19 @@ test "another measurement is asked for only if no side would do" (seed: u64) {
           room.sharpness(a, last, b),
           room.sharpness(last, a, b),
         ] {
-          expect not compile(read_plan((lines + [side]).join("\n"))).fixes("{last}")
+          opposite = reversed_side(side) else continue
+          expect not (fixes(lines + [side], last) and fixes(lines + [opposite], last))
         }
       }
     }
   }
+}
+
+test "a pair of curves that no side decides doesn't hide a pair that one does" {
+  room = Room { corners: [(8, 5), (5, 3), (2, 0), (6, 0), (0, 0), (0, 8)] }
+  sights = [room.corner(3, 5, 2), room.corner(0, 5, 1), room.corner(2, 4, 5)]
+  sides = [room.side(5, 3, 2), room.side(5, 0, 1), room.side(5, 2, 4)]
+  [reason] = reasons(Room { corners: room.corners[..5] }.complete_plan() + sights + sides)
+    else panic("only the last corner is unfixed")
+  expect reason.contains("; state `")
 }
