@@ -147,3 +147,20 @@ test "a side is suggested even if it has to be about a point that the step doesn
   side = reason.split('`').get(each(1, 3)) else panic("two sides are suggested")
   expect reasons("{plan}; {side}").is_empty()
 }
+
+// Nothing can be reached from A B, which comes first by name. A has to wait for B C D.
+const late_corner =
+  "distance A B 3; parallel A B C D; A left of B C; distance B C 4; distance C D 3"
+
+test "circles that fail to meet are reported, wherever the compiler starts" {
+  expect reasons("{late_corner}; distance B D 5; D left of B C").is_empty()
+  expect reasons("{late_corner}; distance B D 50; D left of B C")[1]
+    == "D: it lies on the circle around B, but needs a second line or circle / "
+      + "on the way from B C to D, the circle around B and the circle around C fail to meet by "
+      + "43.000 m, as one is inside the other; responsible: B-D = 50, C-D = 3, B-C = 4"
+}
+
+test "a missing side is suggested, wherever the compiler starts" {
+  expect reasons("{late_corner}; distance B D 5")[1]
+    .ends_with("state `D left of B C` or `D right of B C`")
+}
