@@ -1,5 +1,7 @@
 // Spoils plans that were sound, and asks whether the reasons that are given lead to the mistake.
 import random { Rng }
+import vectors { vec2 }
+import ./auditor { Places, audit }
 import ./compiler { compile }
 import ./drawing { draw }
 import ./plan { read_plan }
@@ -135,4 +137,43 @@ test "a pair of curves that no side decides doesn't hide a pair that one does" {
   [reason] = reasons(Room { corners: room.corners[..5] }.complete_plan() + sights + sides)
     else panic("only the last corner is unfixed")
   expect reason.contains("; state `")
+}
+
+// A room's lines are shuffled, so once they're labeled, any distance may be the first by name.
+test "three distances that can't make a triangle are blamed, in any part of a plan" (seed: u64) {
+  var rng = random.new(seed)
+  (lines, tapes) = with_blunders(random_room(edit rng).sufficient_plan(edit rng), edit rng)
+  texts = reasons(lines)
+  for base in tapes {
+    for one in tapes {
+      apex = one.other_end(base.from) else continue
+      other = tapes.first_where(tape => tape.other_end(base.to) == apex) else continue
+      if is_impossible(base.meters, one.meters, other.meters) {
+        expect [base, one, other].all(tape => tape.is_blamed(texts))
+      }
+    }
+  }
+}
+
+test "if only sides are missing, the true ones among the suggestions finish the room" (seed: u64) {
+  var rng = random.new(seed)
+  room = random_room(edit rng)
+  var lines = List<Text>(), places = Places()
+  for index, (x, y) in room.corners { places["{index}"] = vec2(F64(x), F64(y)) }
+  for index, line in room.sufficient_plan(edit rng) {
+    if not line.is_empty() and reversed_side(line) is none { lines.push("m{index}: {line}") }
+  }
+
+  loop {
+    texts = reasons(lines)
+    if texts.is_empty() { return }
+
+    side = texts
+      .filter_map(text => "{try text.cut_text("; state ").1}")
+      .flat_map(advice => advice.split_text(" or ").map(quoted => "{quoted.trim_chars("`")}"))
+      .first_where(suggested => audit(suggested, places) is :side(true))
+    new_side = side else panic("no true side is suggested: {texts}")
+    expect not lines.has(new_side)
+    lines.push(new_side)
+  }
 }
