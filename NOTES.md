@@ -19,7 +19,11 @@
 
 ## Other rules
 - The compiler starts from the base if it's a measured distance, and otherwise from the first
-  distance by name. If that leaves points unfixed, it tries others, and keeps the one that fixes most.
+  distance by name. If that leaves points unfixed, it tries each distance whose ends no earlier try
+  reached together, and keeps the try that fixes most.
+- What stopped the starts that weren't kept is reported too: any miss that blames something new,
+  and a missing or broken side for a point that has no better reason. If it stopped at a point that
+  the kept start fixes, it's listed under another of its points.
 - If the base's points aren't both fixed, or are in one place, coordinates are given from the start,
   and the report says so.
 - Of the possible steps, the one that crosses most clearly goes first. From 30° up, the one with the
@@ -36,6 +40,8 @@
   are blamed too, and so is the side that says which way a blamed angle opens.
 - For an unfixed point with many curves, one pair is reported for each kind of trouble. But a pair
   that fails to meet is left out only if all that it would blame has been blamed for another miss.
+- A suggested side is about the points that its step is drawn from, if those will do, and otherwise
+  about any that are fixed.
 - An alignment is off by the most that a point strays from the line between its ends, or falls
   behind a point that should come before it. The tolerance in meters applies to both.
 - A measurement whose points aren't all fixed is listed as a check that couldn't be made.

@@ -1,6 +1,6 @@
 // Finds an order in which a plan's points can be constructed. Each step is tried on the plan's own
 // values before it's accepted, and the one that gives the clearest crossing goes first.
-import ./diagnosis
+import ./diagnosis { Attempt, Diagnosis }
 import ./drawing { draw }
 import ./measurement { Point, Wall }
 import ./plan { Plan }
@@ -15,8 +15,6 @@ pub data NoDistance { points: List<Point> }
 // Curves that cross at this many degrees or more are all good enough.
 const clear_angle = 30
 
-type Attempt { program: Program, sheet: Sheet }
-
 // Where a construction starts decides how far it gets, so this tries each distance until one of
 // them fixes every point, and otherwise keeps the one that fixed the most.
 pub fn compile(plan: Plan) -> Program {
@@ -30,13 +28,14 @@ pub fn compile(plan: Plan) -> Program {
 
   survey = Survey(plan)
   point_count = plan.points().size
-  var best: Attempt? = none, starts = starts_of(plan)
+  var best: Attempt? = none, starts = starts_of(plan), tried = List<Start>()
   while starts.first() is some(start) {
     invariant if best is some(kept) { carries_sides(kept.program, plan) }
 
     attempt = construct(plan, survey, start)
+    tried.push(start)
 
-    // A start within what was just constructed could only reach the same points.
+    // A start within what was just constructed would reach the same points, if the values agree.
     starts.retain(other => not attempt.sheet.has_all([other.wall.from, other.wall.to]))
     if attempt.sheet.places.size == point_count { starts.clear() }
     if best is not some(earlier) or attempt.program.steps.size > earlier.program.steps.size {
@@ -44,10 +43,20 @@ pub fn compile(plan: Plan) -> Program {
     }
   }
 
-  Attempt { program, sheet } = best else fail NoDistance { points: plan.points() }
-  var finished = program
+  kept = best else fail NoDistance { points: plan.points() }
+  var diagnosis = Diagnosis(survey, kept)
+  if kept.sheet.places.size < point_count {
+    // These are constructed again, since keeping them all would take too much memory.
+    for start in tried {
+      if start != kept.program.start {
+        diagnosis.add_attempt(survey, construct(plan, survey, start))
+      }
+    }
+  }
+
+  var finished = kept.program
   finished.base = plan.base
-  finished.set_unfixed(diagnosis.unfixed_points(plan, survey, program, sheet))
+  finished.set_unfixed(diagnosis.unfixed(plan))
   finished
 }
 

@@ -2,6 +2,7 @@
 import ./blame { Suspects }
 import ./directions { way_of_angle }
 import ./explain
+import ./measurement { Point }
 import ./plan { Plan }
 import ./program { Program, Unfixed }
 import ./sheet { Sheet, Trouble }
@@ -9,22 +10,54 @@ import ./side { Side }
 import ./step { Curve, Step }
 import ./survey { Survey }
 
-pub fn unfixed_points(plan: Plan, survey: Survey, program: Program, sheet: Sheet) -> Unfixed {
-  claim every point, _ in result { not program.fixes(point) }
-  claim every point in plan.points() { result.has(point) != program.fixes(point) }
+// A construction from one start, which has gone as far as it can.
+pub data Attempt { program: Program, sheet: Sheet }
 
-  offered = survey.curves(sheet)
-  var unfixed = Unfixed()
-  for point in plan.points() {
-    if program.fixes(point) { continue }
+pub type Diagnosis { obstacles: Map<Point, Obstacles> }
 
-    curves: List<Curve> = offered.get(point) else []
-    unfixed[point] = match curves {
-      [] => ["no line or circle leads to it from the points that are fixed"]
-      [only] => ["it lies on {explain.describe(only)}, but needs a second line or circle"]
-      else => troubles(survey.steps(point, curves, sheet), plan, program, sheet)
+pub spec fn Diagnosis.names(self, point: Point) -> Bool { @obstacles.has(point) }
+
+// `kept` is the attempt that becomes the plan's program.
+pub fn Diagnosis.new(survey: Survey, kept: Attempt) -> Diagnosis {
+  claim every point: Point {
+    result.names(point) == (survey.plan.points().has(point) and not kept.program.fixes(point))
+  }
+
+  offered = survey.curves(kept.sheet)
+  var obstacles = Map<Point, Obstacles>()
+  for point in survey.plan.points() {
+    if kept.program.fixes(point) { continue }
+    obstacles[point] = Obstacles(point, offered.get(point) else [], survey, kept)
+  }
+
+  Diagnosis { obstacles }
+}
+
+// A mistake can stop the one start that would have reached every point, so that another is kept.
+// This adds what stopped such an attempt. If that's at a point that the kept one fixes, it's told
+// under another of the attempt's points.
+pub fn Diagnosis.add_attempt(edit self, survey: Survey, other: Attempt) {
+  claim every point: Point { @names(point) == old @names(point) }
+
+  stand_in = other.sheet.places.keys().first_where(point => @obstacles.has(point)) else return
+  start = other.program.start.wall
+  for point, curves in survey.curves(other.sheet) {
+    edit obstacles = @obstacles[if @obstacles.has(point) { point } else { stand_in }]
+    for step in survey.steps(point, curves, other.sheet) {
+      trouble = trouble_of(step, other)
+      if not (is_miss(trouble) or (obstacles.is_vague() and is_about_sides(trouble))) { continue }
+
+      preface = "if the drawing starts from {start.from} {start.to}, then at {point} "
+      obstacles.consider(step, trouble, survey.plan, other, preface)
     }
   }
+}
+
+pub fn Diagnosis.unfixed(self, plan: Plan) -> Unfixed {
+  claim every point: Point { result.has(point) == @names(point) }
+
+  var unfixed = Unfixed()
+  for point, obstacles in @obstacles { unfixed[point] = obstacles.reasons() }
 
   for name, measurement in plan.measurements {
     :angle(from, corner, to, _) = measurement else continue
@@ -41,12 +74,6 @@ pub fn unfixed_points(plan: Plan, survey: Survey, program: Program, sheet: Sheet
   unfixed
 }
 
-fn troubles(steps: [Step], plan: Plan, program: Program, sheet: Sheet) -> List<Text> {
-  var obstacles = Obstacles {}
-  for step in steps { obstacles.consider(step, plan, program, sheet) }
-  obstacles.reasons()
-}
-
 // What's in the way of one point. A point with many curves has very many pairs of them, so one pair
 // stands for each kind of trouble. A miss stands only for those that blame nothing more.
 type Obstacles {
@@ -55,18 +82,46 @@ type Obstacles {
   blamed_sides: Set<Side> = Set(),
 }
 
-fn Obstacles.consider(edit self, step: Step, plan: Plan, program: Program, sheet: Sheet) {
-  trouble = trouble_of(step, program, sheet)
-  kind = complaint(trouble, step, sheet)
+fn Obstacles.new(point: Point, curves: [Curve], survey: Survey, kept: Attempt) -> Obstacles {
+  var obstacles = Obstacles {}
+  match curves {
+    [] => obstacles.lack("no line or circle leads to it from the points that are fixed")
+    [only] =>
+      obstacles.lack("it lies on {explain.describe(only)}, but needs a second line or circle")
+    else => for step in survey.steps(point, curves, kept.sheet) {
+      obstacles.consider(step, trouble_of(step, kept), survey.plan, kept)
+    }
+  }
+
+  obstacles
+}
+
+fn Obstacles.lack(edit self, reason: Text) { @found.push((:says_too_little, reason)) }
+
+fn Obstacles.consider(
+  edit self,
+  step: Step,
+  trouble: Trouble,
+  plan: Plan,
+  attempt: Attempt,
+  preface: Str = "",
+) {
+  kind = complaint(trouble, step, attempt.sheet)
   is_news = if kind == :fail_to_meet {
-    @blame(blame.suspects(program, step, step.drawn_from(), plan.sides))
+    @blame(blame.suspects(attempt.program, step, step.drawn_from(), plan.sides))
   } else {
     not @has(kind)
   }
 
   if is_news {
-    @found.push((kind, explain.trouble_with(step, trouble, program, sheet, plan.sides)))
+    reason = explain.trouble_with(step, trouble, attempt.program, attempt.sheet, plan.sides)
+    @found.push((kind, "{preface}{reason}"))
   }
+}
+
+// Returns whether nothing that's been found points to a mistake, or to a side that would help.
+fn Obstacles.is_vague(self) -> Bool {
+  @found.all(((kind, _)) => kind is :says_too_little | :no_side_helps)
 }
 
 // Returns whether any of the suspects is new.
@@ -87,8 +142,11 @@ fn Obstacles.reasons(self) -> List<Text> {
   })
 }
 
-fn trouble_of(step: Step, program: Program, sheet: Sheet) -> Trouble {
-  _ = sheet.locate(step, program.measurements) catch trouble { return trouble }
+fn is_miss(trouble: Trouble) -> Bool { trouble is :miss(:apart(_) | :nested(_)) }
+fn is_about_sides(trouble: Trouble) -> Bool { trouble is :ambiguous(_, _) | :wrong_side(_) }
+
+fn trouble_of(step: Step, attempt: Attempt) -> Trouble {
+  _ = attempt.sheet.locate(step, attempt.program.measurements) catch trouble { return trouble }
   panic("the compiler stops only when no step is left")
 }
 

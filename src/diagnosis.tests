@@ -155,9 +155,9 @@ const late_corner =
 test "circles that fail to meet are reported, wherever the compiler starts" {
   expect reasons("{late_corner}; distance B D 5; D left of B C").is_empty()
   expect reasons("{late_corner}; distance B D 50; D left of B C")[1]
-    == "D: it lies on the circle around B, but needs a second line or circle / "
-      + "on the way from B C to D, the circle around B and the circle around C fail to meet by "
-      + "43.000 m, as one is inside the other; responsible: B-D = 50, C-D = 3, B-C = 4"
+    == "D: if the drawing starts from B C, then at D the circle around B and the circle around C "
+      + "fail to meet by 43.000 m, as one is inside the other; "
+      + "responsible: B-D = 50, C-D = 3, B-C = 4"
 }
 
 test "a missing side is suggested, wherever the compiler starts" {

@@ -107,7 +107,15 @@ test "either of the sides that are suggested fixes its point" (seed: u64) {
     reason = reasons.first_where(text => text.contains("two places")) else continue
     if reason.ends_with("so it needs another measurement") { continue }
     side = reason.split('`').get(each(1, 3)) else panic("two sides are suggested")
-    expect compiled(lines + ["{side}"]).fixes(point)
+    mended = compiled(lines + ["{side}"])
+
+    // A side for another start takes that one further, but it may still not be the one that's kept.
+    if reason.starts_with("if the drawing starts from") {
+      expect mended.unfixed.all((_, texts) => not texts.has(reason))
+      continue
+    }
+
+    expect mended.fixes(point)
     return
   }
 }
