@@ -262,3 +262,22 @@ test "a saved program blames the side that opens an angle, as its plan does" wit
     expect run_command("run {each("plan", "program")} --set A-C=1").stdout.contains(blamed)
   })
 }
+
+test "values that are too extreme to work with are reported" with scenarios {
+  plan = """
+    distance A B 19.4164878389476
+    distance A D 26627053911388696{"0".repeat(133)}
+    distance B D 0.000000011045361017187261
+    distance C D 27.16615541441225
+    angle B A C 50.03263398442266
+    angle C B A 359.99999999999
+    angle C D A 40.627068723118875
+    angle D A C 288.7627659804547
+    A right of C D
+    C right of B A
+    """
+  with_tool(() => {
+    outcome = run_command("run -", input: plan)
+    expect outcome.exit_code == 1 and outcome.stdout.contains("Not fixed")
+  })
+}
