@@ -100,3 +100,23 @@ test "the circle that sees a chord at an angle passes through the vertex" (
 
 expect crossing_angle(level_line(0), circle(0, 0, 1), vec2(1.0, 0.0)) == 90
 expect crossing_angle(level_line(1), circle(0, 0, 1), vec2(0.0, 1.0)) == 0
+
+test "at any size, a crossing that's given can be measured" (a: Spot, b: Spot, c: Spot) {
+  if a == b or b == c or c == a { return }
+  for size in [1e-149, 1.0, 1e140, 1e145, 1e149] {
+    (from, to, third) = (a.vec() * size, b.vec() * size, c.vec() * size)
+    for sine in [1e-300, 1e-15, 1e-12, 1e-9, 1e-5, 1e-3, 1.0] {
+      arc = circle_seeing(from, to, vec2((1 - sine * sine).sqrt(), sine))
+      for other in [
+        circle_seeing(to, third, vec2(1.0, 1e-9)),
+        shape_through(to, third, is_line: false),
+        shape_through(to, third, is_line: true),
+      ] {
+        for place in (crossings(arc, other) catch _ { continue }) {
+          expect 0 <= crossing_angle(arc, other, place) <= 90
+          expect 0 <= angle_between(from - place, -place - place) <= 180
+        }
+      }
+    }
+  }
+}
