@@ -6,6 +6,9 @@ pub type Vec = Vec2<F64>
 // Differences that are smaller than this share of a figure's size come from rounding.
 pub const rounding = 1e-10
 
+// Up to this size, products of coordinates fit in a float, as they have to for an angle.
+const max_size = 1e152
+
 pub type Shape =
   | line(through: Vec, direction: Vec)  // The direction has a length of 1.
   | circle(center: Vec, radius: F64)
@@ -20,6 +23,8 @@ pub type Miss =
 
 // Returns the one or two places where the shapes meet.
 pub fn crossings(first: Shape, second: Shape) -> List<Vec> {
+  if not (is_in_range(first) and is_in_range(second)) { fail Miss.out_of_range }
+
   places = match (first, second) {
     (:line(a, along_a), :line(b, along_b)) => cross_lines(a, along_a, b, along_b)
     (:line(a, along), :circle(center, radius)) => cross_line_and_circle(a, along, center, radius)
@@ -27,9 +32,11 @@ pub fn crossings(first: Shape, second: Shape) -> List<Vec> {
     (:circle(a, radius_a), :circle(b, radius_b)) => cross_circles(a, radius_a, b, radius_b)
   }
 
-  if not places.all(place => place.length_squared().is_finite()) { fail Miss.out_of_range }
+  if not places.all(place => place.length() <= max_size) { fail Miss.out_of_range }
   places
 }
+
+fn is_in_range(shape: Shape) -> Bool { shape is not :circle(_, radius) or radius <= max_size }
 
 fn cross_lines(a: Vec, along_a: Vec, b: Vec, along_b: Vec) -> List<Vec> {
   sine = along_a.cross(along_b)
