@@ -6,6 +6,18 @@
   So a plan needs realistic values, and circles that miss are reported as soon as it's compiled.
 - **May a spare measurement choose between two crossings?** The spec gives that job to stated
   sides, so here it may not.
+- **Should a very shallow crossing leave its point unfixed?** Here it's placed, with a warning and
+  exit code 0. So a door X that's given only by `right-angle D A X` and `right-angle X B C` can land
+  8 m along a 4 m wall, on a crossing of 0.02° that comes from errors of 2 mm. Refusing those below
+  some angle would stop that, but would also refuse circles that touch, unless they were excepted.
+- **Should the warning go by how far errors can move a point?** Here it goes only by the angle of
+  the crossing. `distance C F 5.388`, `angle C F H 6.71` and `angle F H C 1.53` get none, though 0.1°
+  in the last moves H by more than a meter. The alternative is to vary each input, and report that.
+- **Should `--set` refuse to take an angle across 180°?** Here the stated side decides, so changing
+  178 to 182 silently gives the same drawing, though the corner may now bend the other way.
+- **Should every start be tried?** Here those within an earlier try are skipped, to keep large plans
+  fast. With small errors in the values, a skipped one now and then fixes more points, and so a
+  different `base` can too. The points that are left are named either way.
 
 ## Rules that must always hold
 1. Each step uses only points that were constructed earlier, and no point is constructed twice.
@@ -32,6 +44,8 @@
 - A crossing of less than 5° is reported as sensitive to small errors, but doesn't change the exit code.
 - Curves that touch give one place, and need no side. Only rounding is forgiven: circles that miss
   by a millimeter are reported, whatever the tolerance.
+- A crossing at a point that its own line or circle was drawn through doesn't count, since an angle
+  there would have no direction. So the other crossing needs no side.
 - Every side is enforced, by the step that fixes the last of its points. A point that's on a line is
   on neither side of it. An alignment's order appears in steps and messages as `obtuse` sides.
 - The measurements that are blamed for a miss are the step's own, and all those that set its centers
