@@ -281,3 +281,79 @@ test "values that are too extreme to work with are reported" with scenarios {
     expect outcome.exit_code == 1 and outcome.stdout.contains("Not fixed")
   })
 }
+
+test "a door isn't placed by lines that only small errors keep from being parallel" with scenarios {
+  plan = """
+    base A B
+    distance A B 4
+    distance A D 3
+    distance B C 3
+    distance B D 5.001
+    distance A C 4.998
+    C left of A B
+    D left of A B
+    right-angle D A X
+    right-angle X B C
+    """
+  reason = "X: the line through A and the line through B are within 0.5° of parallel; "
+    + "responsible: right-angle-D-A-X, right-angle-X-B-C, A-D = 3, B-D = 5.001, A-C = 4.998, "
+    + "B-C = 3, A-B = 4, `D left of A B`, `C left of A B`"
+  stdout = """
+    Points, in meters, with A at the origin and B on the x axis
+      point       x      y
+      A       0.000  0.000
+      B       4.000  0.000
+      C       3.998  3.000
+      D      -0.001  3.000
+
+    Not fixed
+      {reason}
+
+    Checks, allowing 0.01 m and 0.5°
+      measurement        stated  drawn  off by
+      right-angle-D-A-X       -      -       -  not checked, as X isn't fixed
+      right-angle-X-B-C       -      -       -  not checked, as X isn't fixed
+
+    """
+  with_tool(() => {
+    expect run_command("run -", input: plan) == CommandResult { exit_code: 1, stdout }
+    expect run_command("run - --angle-tolerance 0", input: plan).stdout.contains(reason)
+
+    compiled = run_command("compile -", input: plan)
+    expect compiled.exit_code == 1 and compiled.stderr == "riscar: can't fix {reason}\n"
+  })
+}
+
+test "new values that make a program's lines nearly parallel leave their point out" with scenarios {
+  program = """
+    riscar program 1
+
+    input A-B = distance A B 0.2
+    input A-B-X = angle A B X 89.5
+    input B-A-X = angle B A X 89.5
+
+    start A B by A-B
+    fix X
+      on line through B along A B then right by A-B-X
+      on line through A along A B then left by B-A-X
+      where X left of A B
+
+    end
+    """
+  stdout = """
+    Points, in meters, with A at the origin and B on the x axis
+      point      x      y
+      A      0.000  0.000
+      B      0.200  0.000
+
+    Not fixed
+      X: the line through B and the line through A are within 0.5° of parallel; responsible: A-B-X = 89.8, B-A-X = 89.8, A-B = 0.2, `X left of A B`
+
+    No measurement is spare, so nothing checks the drawing.
+
+    """
+  with_tool(() => {
+    expect run_command("run - --set B-A-X=89.8 --set A-B-X=89.8", input: program)
+      == CommandResult { exit_code: 1, stdout }
+  })
+}
