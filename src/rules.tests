@@ -206,3 +206,27 @@ test "a damaged plan or program is refused, or else gives real numbers" (seed: u
   printed = report(program, draw(program), tight)
   expect not printed.contains("NaN") and not printed.contains("inf ")
 }
+
+test "two lines fix a point exactly when they cross at 0.5 degrees or more" (seed: u64) {
+  var rng = random.new(seed)
+  side = if rng.chance(0.5) { "left" } else { "right" }
+  wall: List<Text> = ["distance A B {rng.between(1, 50)}", "X {side} of A B"]
+  saved = compiled(wall + ["angle B A X 60", "angle A B X 60"])
+
+  // Angles are in thousandths of a degree. X is far away, or else very close to A B.
+  for crossing in [rng.between(2, 499), 499, 500, rng.between(500, 1000)] {
+    total = if rng.chance(0.5) { 180_000 - crossing } else { crossing }
+    share = rng.between(1, total - 1)
+    (at_a, at_b) = ("{F64(share) / 1000}", "{F64(total - share) / 1000}")
+    for program in [
+      compiled(wall + ["angle B A X {at_a}", "angle A B X {at_b}"]),
+      saved.with_inputs(with_values(saved.measurements, [("B-A-X", at_a), ("A-B-X", at_b)])),
+    ] {
+      drawing = draw(program)
+      expect drawing.sheet.has("X") == (crossing >= 500)
+      if crossing < 500 {
+        expect drawing.unfixed["X"][0].contains("within 0.5° of parallel")
+      }
+    }
+  }
+}

@@ -70,6 +70,13 @@ pub fn Sheet.locate(self, step: Step, measurements: Measurements) -> Crossing {
     every side in step.sides { @holds(side, step.point, result.place) }
   }
 
+  // No point is put where two straight lines cross at less than 0.5 degrees, rounding aside.
+  claim if @shape(step.first, measurements) returns :line(_, heading)
+      and @shape(step.second, measurements) returns :line(_, other_heading)
+      and succeeds {
+    geometry.angle_between_lines(heading, other_heading) >= 0.5 - 1e-10
+  }
+
   // Where the step's own curves meet, the place is the only crossing that fits.
   claim if @shape(step.first, measurements) returns one
       and @shape(step.second, measurements) returns other
