@@ -6,10 +6,6 @@
   So a plan needs realistic values, and circles that miss are reported as soon as it's compiled.
 - **May a spare measurement choose between two crossings?** The spec gives that job to stated
   sides, so here it may not.
-- **Should a very shallow crossing leave its point unfixed?** Here it's placed, with a warning and
-  exit code 0. So a door X that's given only by `right-angle D A X` and `right-angle X B C` can land
-  8 m along a 4 m wall, on a crossing of 0.02° that comes from errors of 2 mm. Refusing those below
-  some angle would stop that, but would also refuse circles that touch, unless they were excepted.
 - **Should the warning go by how far errors can move a point?** Here it goes only by the angle of
   the crossing. `distance C F 5.388`, `angle C F H 6.71` and `angle F H C 1.53` get none, though 0.1°
   in the last moves H by more than a meter. The alternative is to vary each input, and report that.
@@ -28,6 +24,7 @@
 5. Circles that fail to meet are reported with the measurements responsible.
 6. The order of a plan's lines makes no difference.
 7. A saved program draws what its plan does, and can be run again with other values.
+8. No point is ever fixed by two straight lines that cross at less than 0.5°.
 
 ## Other rules
 - The compiler starts from the base if it's a measured distance, and otherwise from the first
@@ -54,6 +51,7 @@
   are blamed too, and so is the side that says which way a blamed angle opens.
 - For an unfixed point with many curves, one pair is reported for each kind of trouble. But a pair
   that fails to meet is left out only if all that it would blame has been blamed for another miss.
+  Lines that are parallel, and those within 0.5° of it, are one kind.
 - A suggested side is about the points that its step is drawn from, if those will do, and otherwise
   about any that are fixed.
 - An alignment is off by the most that a point strays from the line between its ends, or falls

@@ -162,7 +162,7 @@ type Complaint =
 fn complaint(trouble: Trouble, step: Step, sheet: Sheet) -> Complaint {
   match trouble {
     :miss(:apart(_) | :nested(_)) => :fail_to_meet
-    :miss(:parallel) => :parallel
+    :miss(:parallel | :nearly_parallel) => :parallel
     :miss(:out_of_range) => :out_of_range
     :ambiguous(one, other) => {
       if explain.telling_side(step, one, other, sheet) is none {

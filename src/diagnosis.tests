@@ -164,3 +164,18 @@ test "a missing side is suggested, wherever the compiler starts" {
   expect reasons("{late_corner}; distance B D 5")[1]
     .ends_with("state `D left of B C` or `D right of B C`")
 }
+
+test "lines that are nearly parallel give way to any other pair of a point's curves" {
+  thin = "distance A B 0.2; angle B A X 89.8; angle A B X 89.8; X left of A B"
+  expect reasons(thin) == [
+    "X: the line through B and the line through A are within 0.5° of parallel; "
+      + "responsible: A-B-X = 89.8, B-A-X = 89.8, A-B = 0.2, `X left of A B`",
+  ]
+  expect reasons("{thin}; distance A X 28.648").is_empty()
+}
+
+test "circles may cross at less than 0.5 degrees" {
+  expect reasons("distance A B 0.2; distance A X 30; distance B X 30; X left of A B").is_empty()
+  expect reasons("distance A B 4; distance A X 4.00001; right-angle A B X; X left of A B")
+    .is_empty()
+}

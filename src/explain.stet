@@ -1,6 +1,6 @@
 // Says why a step gives no place, in words that tell the architect what to do about it.
 import ./blame { Suspects }
-import ./geometry { Miss, Vec, distance }
+import ./geometry { Miss, Vec, distance, min_line_degrees }
 import ./measurement { Measurements, Point, Unit }
 import ./program { Program }
 import ./sheet { Sheet, Trouble }
@@ -46,6 +46,7 @@ fn describe_miss(miss: Miss) -> Text {
     :apart(amount) => "fail to meet by {gap(amount)}"
     :nested(amount) => "fail to meet by {gap(amount)}, as one is inside the other"
     :parallel => "are parallel"
+    :nearly_parallel => "are within {min_line_degrees}° of parallel"
     :same_shape => "coincide, so it needs another line or circle"
     :out_of_range => "are too large to work with"
   }

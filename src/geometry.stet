@@ -9,6 +9,9 @@ pub const rounding = 1e-10
 // Up to this size, products of coordinates fit in a float, as they have to for an angle.
 const max_size = 1e152
 
+// Straight lines that cross at less than this give no point, since errors decide where it falls.
+pub const min_line_degrees = 0.5
+
 pub type Shape =
   | line(through: Vec, direction: Vec)  // The direction has a length of 1.
   | circle(center: Vec, radius: F64)
@@ -18,6 +21,7 @@ pub type Miss =
   | apart(gap: F64)
   | nested(gap: F64)  // One circle is inside the other.
   | parallel
+  | nearly_parallel
   | same_shape
   | out_of_range  // The numbers are too large to work with.
 
@@ -44,6 +48,9 @@ fn cross_lines(a: Vec, along_a: Vec, b: Vec, along_b: Vec) -> List<Vec> {
     is_same = (b - a).cross(along_a).abs() <= rounding * distance(a, b)
     fail if is_same { Miss.same_shape } else { Miss.parallel }
   }
+
+  is_clear = angle_between_lines(along_a, along_b) >= min_line_degrees - rounding
+  if not is_clear { fail Miss.nearly_parallel }
 
   [a + along_a * ((b - a).cross(along_b) / sine)]
 }

@@ -29,8 +29,16 @@ test "shapes drawn through a place cross there, and only where both of them pass
   first = shape_through(place.vec(), a.vec(), each(false, true))
   second = shape_through(place.vec(), b.vec(), each(false, true))
   places = crossings(first, second) catch miss {
-    expect miss == :same_shape
-    expect (a.x - place.x) * (b.y - place.y) == (a.y - place.y) * (b.x - place.x)
+    cross = (a.x - place.x) * (b.y - place.y) - (a.y - place.y) * (b.x - place.x)
+    dot = (a.x - place.x) * (b.x - place.x) + (a.y - place.y) * (b.y - place.y)
+    expect miss == if cross == 0 { :same_shape } else { :nearly_parallel }
+
+    // The tangent of 0.5 degrees is 0.008726868.
+    if cross != 0 {
+      expect first is :line(_, _) and second is :line(_, _)
+      expect cross.abs() * 1_000_000_000 < dot.abs() * 8_726_868
+    }
+
     return
   }
 
@@ -81,10 +89,23 @@ test "shapes that nearly touch are told from those that do" (center: Spot, degre
   }
 }
 
-test "lines that are nearly parallel still cross" {
-  slope: Shape = :line(vec2(0.0, 0.001), vec2(1.0, -1e-8))
-  expect crossings(level_line(0), slope)[0].x.is_near(1e5, 1e-6)
+fn sloping_line(degrees: F64) -> Shape {
+  :line(vec2(0.0, 0.001), vec2(degrees.to_radians().cos(), degrees.to_radians().sin()))
+}
+
+test "lines that are nearly parallel are told from those that cross, or are parallel" {
+  half_turns = each(0.0, 180.0)
+  way = each(1.0, -1.0)
+  for degrees in [1e-6, 0.02, 0.49999999] {
+    slope = sloping_line(half_turns + way * degrees)
+    expect crossings(level_line(0), slope) fails :nearly_parallel
+  }
+
+  [place] =
+    crossings(level_line(0), sloping_line(half_turns + way * 0.5)) else panic("lines cross once")
+  expect place.x.is_near(-way * 0.114588650, 1e-9)
   expect crossings(level_line(0), level_line(1e-6)) fails :parallel
+  expect crossings(level_line(0.001), sloping_line(half_turns)) fails :same_shape
 }
 
 test "the circle that sees a chord at an angle passes through the vertex" (
