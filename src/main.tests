@@ -357,3 +357,42 @@ test "new values that make a program's lines nearly parallel leave their point o
       == CommandResult { exit_code: 1, stdout }
   })
 }
+
+const bend_program = """
+  riscar program 1
+
+  input A-B = distance A B 4
+  input A-B-C = angle A B C 178
+  input B-C = distance B C 3
+
+  start A B by A-B
+  fix C
+    on circle around B radius B-C
+    on line through B along A B then right by A-B-C
+    where C left of A B
+
+  base A B
+  end
+  """
+
+const reflex_plan = "base A B\ndistance A B 4\ndistance B C 3\nangle A B C 182\nC right of A B\n"
+
+fn crossing_refusal(from: Str, to: Str) -> CommandResult {
+  refusal(
+    "--set: A-B-C can't cross 180, from {from} to {to}; change its value and its side in the plan"
+  )
+}
+
+test "a new value can't take an angle across 180, in a program or in a plan" with scenarios {
+  with_tool(() => {
+    expect run_command("run - --set A-B-C=182", input: bend_program)
+      == crossing_refusal("178", "182")
+    expect run_command("run - --set A-B-C=178", input: reflex_plan)
+      == crossing_refusal("182", "178")
+
+    // It's refused even if a later value would replace it.
+    expect run_command("run - --set A-B-C=182 --set A-B-C=179", input: bend_program).exit_code == 2
+    expect run_command("run - --set A-B-C=170 --set A-B-C=182", input: bend_program)
+      == crossing_refusal("178", "182")
+  })
+}
