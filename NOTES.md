@@ -9,8 +9,6 @@
 - **Should the warning go by how far errors can move a point?** Here it goes only by the angle of
   the crossing. `distance C F 5.388`, `angle C F H 6.71` and `angle F H C 1.53` get none, though 0.1°
   in the last moves H by more than a meter. The alternative is to vary each input, and report that.
-- **Should `--set` refuse to take an angle across 180°?** Here the stated side decides, so changing
-  178 to 182 silently gives the same drawing, though the corner may now bend the other way.
 - **Should every start be tried?** Here those within an earlier try are skipped, to keep large plans
   fast. With small errors in the values, a skipped one now and then fixes more points, and so a
   different `base` can too. The points that are left are named either way.
@@ -25,6 +23,7 @@
 6. The order of a plan's lines makes no difference.
 7. A saved program draws what its plan does, and can be run again with other values.
 8. No point is ever fixed by two straight lines that cross at less than 0.5°.
+9. `--set` never takes an angle across 180.
 
 ## Other rules
 - The compiler starts from the base if it's a measured distance, and otherwise from the first

@@ -4,25 +4,43 @@ import ./measurement { Measurement, Measurements }
 import ./syntax { Mistake, read_angle, read_length }
 
 // Each of `values` is a measurement's name and its new value, as they were typed.
-pub fn with_values(take measurements: Measurements, values: [(Text, Text)]) -> Measurements {
+pub fn with_values(measurements: Measurements, values: [(Text, Text)]) -> Measurements {
   // No angle is taken across 180, where its corner would have to bend the other way.
   claim if succeeds {
-    every name, before in old measurements {
+    every name, before in measurements {
       result.get(name) is some(after) and bends_alike(before, after)
     }
   }
 
-  for (name, value) in values {
-    edit measurement = measurements.get(unicode.nfc(name))
-      else fail Mistake { message: "no measurement is named `{name}`" }
-    measurement = match measurement {
-      :distance(from, to, _) => :distance(from, to, read_length(value))
-      :angle(from, corner, to, _) => :angle(from, corner, to, read_angle(value))
-      else => fail Mistake { message: "`{measurement.written()}` has no value to change" }
-    }
+  var changed = copy measurements
+  for (typed_name, value) in values {
+    name = unicode.nfc(typed_name)
+    stated = measurements.get(name)
+      else fail Mistake { message: "no measurement is named `{typed_name}`" }
+    changed[name] = with_value(name, stated, value)
   }
 
-  measurements
+  changed
+}
+
+fn with_value(name: Str, measurement: Measurement, value: Str) -> Measurement {
+  match measurement {
+    :distance(from, to, _) => :distance(from, to, read_length(value))
+    :angle(from, corner, to, stated) => {
+      degrees = read_angle(value)
+
+      // Only a side says which way a corner bends, so 182 would be drawn just as 178 is.
+      if (degrees > 180) != (stated > 180) {
+        fail Mistake {
+          message: "{name} can't cross 180, from {stated.without_exponent()} to "
+            + "{degrees.without_exponent()}; change its value and its side in the plan",
+        }
+      }
+
+      :angle(from, corner, to, degrees)
+    }
+    else => fail Mistake { message: "`{measurement.written()}` has no value to change" }
+  }
 }
 
 spec fn bends_alike(before: Measurement, after: Measurement) -> Bool {
