@@ -3,7 +3,8 @@ import unicode
 import ./measurement { Measurement, Measurements }
 import ./syntax { Mistake, read_angle, read_length }
 
-// Each of `values` is a measurement's name and its new value, as they were typed.
+// Each of `values` is a measurement's name and its new value, as they were typed. If a name
+// comes twice, its last value counts.
 pub fn with_values(measurements: Measurements, values: [(Text, Text)]) -> Measurements {
   // No angle is taken across 180, where its corner would have to bend the other way.
   claim if succeeds {

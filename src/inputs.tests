@@ -20,3 +20,18 @@ test "an angle takes new values exactly when all of them are on its own side of 
     expect is_taken == typed[..count].all(tenths => (tenths - 1800) * (stated - 1800) > 0)
   }
 }
+
+type Wall = Int where 0 <= it <= 2
+type Meters = Int where 1 <= it <= 99
+
+test "each measurement has the last value that it was given, or else its own" (
+  typed: List<(Wall, Meters)>,
+) {
+  measurements =
+    read_plan("w0: distance A B 100\nw1: distance B C 100\nw2: distance C D 100").measurements
+  changed = with_values(measurements, typed.map(((wall, meters)) => ("w{wall}", "{meters}")))
+  for wall in 0..=2 {
+    expected = typed.last_where(((named, _)) => named == wall).map(last => F64(last.1)) else 100.0
+    expect changed["w{wall}"].value() == expected
+  }
+}

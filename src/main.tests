@@ -396,3 +396,21 @@ test "a new value can't take an angle across 180, in a program or in a plan" wit
       == crossing_refusal("178", "182")
   })
 }
+
+test "if a name is set twice, the last value counts" with scenarios {
+  stdout = """
+    Points, in meters, with A at the origin and B on the x axis
+      point      x       y
+      A      0.000   0.000
+      B      4.000   0.000
+      C      4.000  -3.000
+
+    No measurement is spare, so nothing checks the drawing.
+
+    """
+  with_tool(() => {
+    input = each(reflex_plan, run_command("compile -", input: reflex_plan).stdout)
+    expect run_command("run - --set A-B-C=200 --set A-B-C=270", input: input)
+      == CommandResult { exit_code: 0, stdout }
+  })
+}
