@@ -414,3 +414,10 @@ test "if a name is set twice, the last value counts" with scenarios {
       == CommandResult { exit_code: 0, stdout }
   })
 }
+
+test "both tolerances take a decimal comma" with scenarios {
+  with_tool(() => {
+    outcome = run_command("run room --tolerance 0,02 --angle-tolerance 0,25")
+    expect outcome.exit_code == 0 and outcome.stdout.contains("Checks, allowing 0.02 m and 0.25°\n")
+  })
+}
