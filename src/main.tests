@@ -421,3 +421,34 @@ test "both tolerances take a decimal comma" with scenarios {
     expect outcome.exit_code == 0 and outcome.stdout.contains("Checks, allowing 0.02 m and 0.25°\n")
   })
 }
+
+test "a number means the same with a comma as with a point, wherever it's typed" (
+  whole: u8,
+  fraction: u8,
+) with scenarios {
+  with_tool(() => {
+    for option in ["--tolerance ", "--angle-tolerance ", "--set B-D=1"] {
+      with_point = run_command("run room {option}{whole}.{fraction}")
+      expect with_point.exit_code != 2
+      expect run_command("run room {option}{whole},{fraction}") == with_point
+    }
+  })
+}
+
+test "a tolerance may have a sign or an exponent, but has to be 0 or more" with scenarios {
+  with_tool(() => {
+    for (typed, shown) in [("2e-2", "0.02"), ("+.5", "0.5"), ("5.", "5"), ("-0", "0")] {
+      outcome = run_command("run room --tolerance {typed} --angle-tolerance {typed}")
+      expect outcome.stdout.contains("Checks, allowing {shown} m and {shown}°\n")
+    }
+
+    for option in ["--tolerance", "--angle-tolerance"] {
+      expect run_command("run room {option} -0.5")
+        == refusal("{option}: has to be 0 or more (see --help)")
+      for typed in ["inf", "nan", "1e999", "1,000.5", "1,2,3", ","] {
+        expect run_command("run room {option} {typed}")
+          == refusal("{option} has to be a number, such as 0.5 or 1e-8 (see --help)")
+      }
+    }
+  })
+}
