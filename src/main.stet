@@ -16,12 +16,25 @@ type Command =
   | compile(plan: cli.FileOrDash)   // print a plan's construction program
   | run(file: cli.FileOrDash, Run)  // print the coordinates and checks of a program or a plan
 
-type Allowance = F64 where 0 <= it and it.is_finite(), "has to be 0 or more"
+// It may have a decimal comma. Unlike a number in a plan, it may have a sign or an exponent too.
+data Number { value: F64 }
+
+Number is Shown {
+  fn text(self) -> Text { "{@value}" }
+}
+
+Number is FromText {
+  misfit = "has to be a number, such as 0.5 or 1e-8"
+
+  fn read(text: Str) -> Number? { Number { value: try text.replace(",", ".").to_float() } }
+}
+
+type Allowance = Number where 0 <= it.value and it.value.is_finite(), "has to be 0 or more"
 
 data Run {
-  set: List<(Text, Text)>,           // give a distance or an angle another value
-  tolerance: Allowance = 0.01,       // how far a length may disagree
-  angle_tolerance: Allowance = 0.5,  // how far an angle may disagree
+  set: List<(Text, Text)>,                             // give a distance or an angle another value
+  tolerance: Allowance = Number { value: 0.01 },       // how far a length may disagree
+  angle_tolerance: Allowance = Number { value: 0.5 },  // how far an angle may disagree
 }
 
 Command is cli.Cli
@@ -79,8 +92,8 @@ fn run(file: Path?, options: Run) -> Exit {
   claim if succeeds {
     last report.report(reported, shown, allowed) returned _
       and identical(shown, drawing.draw(reported))
-      and identical(allowed.meters, options.tolerance)
-      and identical(allowed.degrees, options.angle_tolerance)
+      and identical(allowed.meters, options.tolerance.value)
+      and identical(allowed.degrees, options.angle_tolerance.value)
       and (result == :good) == shown.is_good(reported, allowed)
   }
 
@@ -93,7 +106,7 @@ fn run(file: Path?, options: Run) -> Exit {
   }
 
   drawn = drawing.draw(program)
-  tolerance = Tolerance { meters: options.tolerance, degrees: options.angle_tolerance }
+  tolerance = Tolerance { meters: options.tolerance.value, degrees: options.angle_tolerance.value }
   print(report.report(program, drawn, tolerance))
   if drawn.is_good(program, tolerance) { :good } else { :flawed }
 }
