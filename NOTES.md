@@ -6,9 +6,6 @@
   So a plan needs realistic values, and circles that miss are reported as soon as it's compiled.
 - **May a spare measurement choose between two crossings?** The spec gives that job to stated
   sides, so here it may not.
-- **Should the warning go by how far errors can move a point?** Here it goes only by the angle of
-  the crossing. `distance C F 5.388`, `angle C F H 6.71` and `angle F H C 1.53` get none, though 0.1°
-  in the last moves H by more than a meter. The alternative is to vary each input, and report that.
 - **Should every start be tried?** Here those within an earlier try are skipped, to keep large plans
   fast. With small errors in the values, a skipped one now and then fixes more points, and so a
   different `base` can too. The points that are left are named either way.
@@ -24,6 +21,8 @@
 7. A saved program draws what its plan does, and can be run again with other values.
 8. No point is ever fixed by two straight lines that cross at less than 0.5°.
 9. `--set` never takes an angle across 180.
+10. A point has a line on how far it moves exactly when some trial moves it by more than 0.1 m, and
+    that trial, given by `--set` on the saved program, shows the move.
 
 ## Other rules
 - The compiler starts from the base if it's a measured distance, and otherwise from the first
@@ -38,6 +37,11 @@
   fewest measurements does. So if one pair of circles misses and another pair meets, the point is
   fixed, and the bad measurement shows up as a check.
 - A crossing of less than 5° is reported as sensitive to small errors, but doesn't change the exit code.
+- If the start stands in for the base, moves are measured from the start, even in a trial that
+  draws the base. `--set` prints that trial from the base, so there it shows the move only once the
+  program's `base` line is taken out.
+- A move of exactly 0.1 m gets no line, and one just over it does, though it prints as 0.100 m. Only
+  trials that are over it can tie.
 - Curves that touch give one place, and need no side. Only rounding is forgiven: circles that miss
   by a millimeter are reported, whatever the tolerance.
 - A crossing at a point that its own line or circle was drawn through doesn't count, since an angle

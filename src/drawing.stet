@@ -1,7 +1,7 @@
 // Runs a program on its inputs, and compares the result with every measurement.
 import ./explain
 import ./geometry { Vec, angle_between, angle_between_lines, distance }
-import ./measurement { Comparison, Measurement, Point, Wall, misalignment }
+import ./measurement { Comparison, Measurement, Measurements, Point, Wall, misalignment }
 import ./program { Program, Start, Unfixed, is_fixed_by }
 import ./sheet { Sheet }
 import ./step { Step }
@@ -78,6 +78,19 @@ pub fn draw(program: Program) -> Drawing {
 
   for point, reasons in program.unfixed { unfixed[point] = reasons }
   Drawing { sheet, unfixed, crossing_angles, stages }
+}
+
+// Returns the sheet that `draw` would give with other values. It doesn't say why a point has no
+// place, which takes far longer than a step does.
+pub fn redraw(program: Program, measurements: Measurements) -> Sheet {
+  var sheet = Sheet(program.start, measurements)
+  for step in program.steps {
+    if not sheet.has_all(step.needs()) { continue }
+    crossing = sheet.locate(step, measurements) catch _ { continue }
+    sheet.put(step.point, crossing.place)
+  }
+
+  sheet
 }
 
 // `stage` has the points of `sheet` that `steps` or the start fix, in the same places, and no

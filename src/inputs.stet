@@ -24,7 +24,7 @@ pub fn with_values(measurements: Measurements, values: [(Text, Text)]) -> Measur
   changed
 }
 
-fn with_value(name: Str, measurement: Measurement, value: Str) -> Measurement {
+pub fn with_value(name: Str, measurement: Measurement, value: Str) -> Measurement {
   match measurement {
     :distance(from, to, _) => :distance(from, to, read_length(value))
     :angle(from, corner, to, stated) => {

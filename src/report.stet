@@ -4,6 +4,7 @@ import ./drawing { Drawing, Finding, Tolerance }
 import ./geometry { Vec }
 import ./measurement { Point, Unit, Wall }
 import ./program { Program, Unfixed }
+import ./sensitivity { largest_moves }
 
 // Where curves cross at less than this, an error of 1 cm moves their point by more than 10 cm.
 const shallow_degrees = 5
@@ -12,7 +13,7 @@ pub fn report(program: Program, drawing: Drawing, tolerance: Tolerance) -> Text 
   sections = [
     points(program, drawing),
     section("Not fixed", unfixed_lines(drawing.unfixed)),
-    section("Sensitive to small errors", shallow_lines(drawing)),
+    section("Sensitive to small errors", shallow_lines(drawing) + move_lines(program, drawing)),
     checks(program, drawing, tolerance),
     strained(program, drawing, tolerance),
   ]
@@ -58,6 +59,21 @@ fn shallow_lines(drawing: Drawing) -> List<Text> {
   drawing.crossing_angles.filter_map((point, angle) => {
     if angle >= shallow_degrees { return none }
     "{point}: its lines or circles meet at only {Unit.degrees.show(angle)}"
+  })
+}
+
+// Moves are measured in the coordinates that `points` prints.
+fn move_lines(program: Program, drawing: Drawing) -> List<Text> {
+  base = program.base else program.start.wall
+  moves = match drawing.sheet.coordinates(base) {
+    some(places) => largest_moves(program, places, base)
+    none => largest_moves(program, drawing.sheet.places, none)
+  }
+
+  moves.keys().sorted().map(point => {
+    move = moves[point]
+    slip = "{move.slip.amount}{move.slip.unit.symbol}"
+    "{point}: {slip} in {move.name} moves it by {Unit.meters.show(move.meters)}"
   })
 }
 

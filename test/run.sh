@@ -49,6 +49,12 @@ mv out stepped.steps
 expect_exit 0 "$PROGRAM" run stepped.steps
 expect_text out 'P2000  1000.000  1000.000'
 
+# Its first 200 corners, with angles that can be off. This should take a second at most, and the
+# limit leaves room for a slow machine.
+head -n 598 stepped.plan | sed 's/^right-\(angle.*\)/\1 90/' > angled.plan
+expect_exit 0 timeout 5 "$PROGRAM" run angled.plan
+expect_text out 'P200: 0.1° in P0-P1-P2 moves it by 0.246 m'
+
 expect_exit 2 "$PROGRAM" run missing
 expect_text err 'no such file or folder'
 
