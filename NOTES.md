@@ -1,14 +1,10 @@
 # Notes
 
 ## Open questions
-- **May the compiler look at the values?** The spec doesn't say. Here it does: it tries each step on
-  the plan's own values, so that it never picks lines that don't cross, or sides that don't decide.
-  So a plan needs realistic values, and circles that miss are reported as soon as it's compiled.
-- **May a spare measurement choose between two crossings?** The spec gives that job to stated
-  sides, so here it may not.
-- **Should every start be tried?** Here those within an earlier try are skipped, to keep large plans
-  fast. With small errors in the values, a skipped one now and then fixes more points, and so a
-  different `base` can too. The points that are left are named either way.
+- **Should a trial count if it draws a base that the run itself couldn't?** The start then stands in
+  for the base, and every trial draws the start. So here it counts, and its move is measured from the
+  start. But `--set` prints that trial from the base, so it shows the move, as rule 10 asks, only once
+  the program's `base` line is taken out.
 
 ## Rules that must always hold
 1. Each step uses only points that were constructed earlier, and no point is constructed twice.
@@ -25,9 +21,14 @@
     that trial, given by `--set` on the saved program, shows the move.
 
 ## Other rules
+- The compiler tries each step on the plan's own values, so that it never picks lines that don't
+  cross, or sides that don't decide. So a plan needs realistic values, and circles that miss are
+  reported as soon as it's compiled.
+- Only a side chooses between two crossings. A spare measurement never does.
 - The compiler starts from the base if it's a measured distance, and otherwise from the first
   distance by name. If that leaves points unfixed, it tries each distance whose ends no earlier try
-  reached together, and keeps the try that fixes most.
+  reached together, and keeps the try that fixes most. With small errors in the values, a start that's
+  skipped would now and then have fixed more points, and so a different `base` can too.
 - What stopped the starts that weren't kept is reported too: any miss that blames something new,
   and a missing or broken side for a point that has no better reason. If it stopped at a point that
   the kept start fixes, it's listed under another of its points.
@@ -36,10 +37,6 @@
 - Of the possible steps, the one that crosses most clearly goes first. From 30° up, the one with the
   fewest measurements does. So if one pair of circles misses and another pair meets, the point is
   fixed, and the bad measurement shows up as a check.
-- A crossing of less than 5° is reported as sensitive to small errors, but doesn't change the exit code.
-- If the start stands in for the base, moves are measured from the start, even in a trial that
-  draws the base. `--set` prints that trial from the base, so there it shows the move only once the
-  program's `base` line is taken out.
 - A move of exactly 0.1 m gets no line, and one just over it does, though it prints as 0.100 m. Only
   trials that are over it can tie.
 - Curves that touch give one place, and need no side. Only rounding is forgiven: circles that miss
