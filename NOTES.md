@@ -1,10 +1,9 @@
 # Notes
 
 ## Open questions
-- **Should a trial count if it draws a base that the run itself couldn't?** The start then stands in
-  for the base, and every trial draws the start. So here it counts, and its move is measured from the
-  start. But `--set` prints that trial from the base, so it shows the move, as rule 10 asks, only once
-  the program's `base` line is taken out.
+- **Does rule 8 reach a fit?** It's taken to be about steps, as `fit` fixes no point of its own, and
+  has just three reasons to give up. So a fit may move a point to where the lines of its step would
+  cross at less than 0.5°. The lines on moves warn of such a point.
 
 ## Rules that must always hold
 1. Each step uses only points that were constructed earlier, and no point is constructed twice.
@@ -14,11 +13,19 @@
 4. A drawing is never passed as good while it disagrees with a measurement.
 5. Circles that fail to meet are reported with the measurements responsible.
 6. The order of a plan's lines makes no difference.
-7. A saved program draws what its plan does, and can be run again with other values.
+7. A saved program draws and fits as its plan does, and can be run again with other values.
 8. No point is ever fixed by two straight lines that cross at less than 0.5°.
 9. `--set` never takes an angle across 180.
-10. A point has a line on how far it moves exactly when some trial moves it by more than 0.1 m, and
-    that trial, given by `--set` on the saved program, shows the move.
+10. A point has a line on how far it moves exactly when some trial moves it by more than 0.1 m. In
+    `run`, that trial, given by `--set` on the saved program, shows the move. In `fit`, a trial is a
+    refit.
+11. If the start stands in for the base, a trial that does draw the base counts, and its move is
+    measured from the start. `--set` then shows that move only once the `base` line is taken out.
+12. A fitted drawing has just `run`'s points, keeps every stated side, and is never more strained
+    than `run`'s. Moving any one point by a millimeter doesn't lessen its strain.
+13. `fit` never exits with 0 while a measurement disagrees with the drawing that it prints.
+14. One slip doesn't hide. If all else is exact, a distance that's off by ten times the tolerance is
+    a suspect or unchecked in a fitted report, wherever its refit leads back to the true room.
 
 ## Other rules
 - The compiler tries each step on the plan's own values, so that it never picks lines that don't
@@ -64,4 +71,15 @@
 - Something that's measured twice is kept twice, as `A-B` and `A-B.2`.
 - Names are case-sensitive. The words that begin a line, such as `base`, can't name a point.
 - An angle of 180°, or parallel walls that share a point, have to be written as `aligned`.
-- A plan with no distance has no program. Its points are named, and the exit code is 1.
+- A plan with no distance has no program. Its points are named, and the exit code is 1. `fit` first
+  says that some points aren't fixed.
+- The sides that a fit or a refit has to keep are the program's `where` lines. So they include an
+  alignment's order, even in a refit without that alignment.
+- A fit that flattens three points onto a line goes against their side. It counts as flat once it's
+  within a millionth of their size, unless it began about that close.
+- An alignment's order adds nothing to the strain, but still counts toward whether it agrees.
+- A measurement adds nothing to the strain while two of its points are in one place, so that it has
+  no direction. It disagrees, as in `run`. If it's a suspect with no drawn value, its line ends before
+  the comma.
+- If `run` gives its coordinates from the start, so does `fit`, even if the fit parts the ends of the
+  base. The start also stands in if the fit brings them together.
