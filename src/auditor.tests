@@ -49,3 +49,20 @@ fn off_wall(p: [Vec]) -> F64 {
   (along, across) = (reach * radians.cos(), reach * radians.sin())
   max(across.abs(), max(-along, along - length(p[0], p[2])))
 }
+
+// Returns the strain that a plan's lines put on a drawing that has all of their points.
+pub fn strain_of(lines: [Text], places: Places, meters: F64, degrees: F64) -> F64 {
+  lines.filter(line => not line.is_empty()).sum(line => {
+    if line.words().list() is ["aligned", from, inner, to] {
+      radians = turn(places[from], places[to], places[from], places[inner]).to_radians()
+      return (length(places[from], places[inner]) * radians.sin() / meters).powi(2)
+    }
+
+    match audit(line, places) {
+      :meters(off_by) => (off_by / meters).powi(2)
+      :degrees(off_by) => (off_by / degrees).powi(2)
+      :side(_) => 0.0
+      :not_drawn => panic("only a whole drawing has a strain")
+    }
+  })
+}

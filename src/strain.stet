@@ -1,0 +1,117 @@
+// A drawing's strain is the sum of the squares of how far its measurements are off, each divided by
+// its tolerance. It's worked out very often, so points go by their positions in a list of places.
+import vectors { vec2 }
+import ./drawing { Tolerance }
+import ./geometry { Vec, rounding }
+import ./measurement { Measurement, Measurements, Point, opening }
+
+data Arrow { from: Int, to: Int }
+
+type Kind =
+  | length  // of the first arrow
+  | corner  // The angle between the arrows.
+  | slant   // The same, for lines that run both ways.
+  | offset  // How far the tip of the second arrow is from the line of the first.
+
+// One of the squares in the sum. Its arrows have no direction unless they're longer than `speck`.
+pub type Term { kind: Kind, first: Arrow, second: Arrow, stated: F64, weight: F64, speck: F64 }
+
+pub data Strain { terms: List<Term> }
+
+// `places` has the place of each of `points`, and only gives the size of the drawing.
+pub fn Strain.new(
+  measurements: Measurements,
+  tolerance: Tolerance,
+  points: [Point],
+  places: [Vec],
+) -> Strain {
+  positions = Map.of_pairs(List.filled_by(points.size, index => (points[index], index)))
+  speck = rounding * reach(places)
+  var terms = List<Term>()
+
+  // A sum of floats depends on its order, and a program's inputs may have been rearranged.
+  for name in measurements.keys().sorted() {
+    measurement = measurements[name]
+    ends = measurement.points().map(point => positions[point])
+    for (kind, first, second, stated) in parts(measurement, ends) {
+      terms.push(Term { kind, first, second, stated, weight: 1, speck })
+    }
+  }
+
+  // Every weight is multiplied by the smallest tolerance, so that no square overflows. That changes
+  // the unit of strain, and not which of two drawings has more.
+  smallest = terms.map(term => term.kind.allowed(tolerance)).min_by(allowed => allowed) else 1.0
+  for edit term in terms { term.weight = smallest / term.kind.allowed(tolerance) }
+  Strain { terms }
+}
+
+fn parts(measurement: Measurement, ends: [Int]) -> List<(Kind, Arrow, Arrow, F64)> {
+  match measurement {
+    :distance(_, _, length) => [(:length, arrow(ends, 0, 1), arrow(ends, 0, 1), length)]
+    :angle(_, _, _, degrees) => [(:corner, arrow(ends, 1, 0), arrow(ends, 1, 2), opening(degrees))]
+    :right_angle(_, _, _) => [(:corner, arrow(ends, 1, 0), arrow(ends, 1, 2), 90)]
+    :perpendicular(_, _) => [(:corner, arrow(ends, 0, 1), arrow(ends, 2, 3), 90)]
+    :parallel(_, _) => [(:slant, arrow(ends, 0, 1), arrow(ends, 2, 3), 0)]
+    :aligned(_) => List.filled_by(ends.size - 2, inner => {
+      (Kind.offset, arrow(ends, 0, ends.size - 1), arrow(ends, 0, inner + 1), 0.0)
+    })
+  }
+}
+
+fn arrow(ends: [Int], from: Int, to: Int) -> Arrow { Arrow { from: ends[from], to: ends[to] } }
+
+fn Kind.allowed(self, tolerance: Tolerance) -> F64 {
+  match self {
+    :length | :offset => tolerance.meters
+    :corner | :slant => tolerance.degrees
+  }
+}
+
+// Returns how far a drawing extends from its origin.
+pub fn reach(places: [Vec]) -> F64 {
+  var farthest = 0.0
+  for place in places { farthest = max(farthest, place.length()) }
+  farthest
+}
+
+pub fn Strain.total(self, places: [Vec]) -> F64 { @terms.sum(term => term.square(places)) }
+
+pub fn Term.square(self, places: [Vec]) -> F64 { @reading(places).off.powi(2) }
+
+// A point may come more than once.
+pub fn Term.points(self) -> [Int; 4] { [@first.from, @first.to, @second.from, @second.to] }
+
+// How far a term is off, with its weight, and how that grows as each of its `points` moves.
+pub data Reading { off: F64, slopes: [Vec; 4] }
+
+pub fn Term.reading(self, places: [Vec]) -> Reading {
+  u = places[@first.to] - places[@first.from]
+  v = places[@second.to] - places[@second.from]
+  (drawn, by_u, by_v) = @measure(u, v) else (@stated, vec2(0.0, 0.0), vec2(0.0, 0.0))
+  Reading {
+    off: (drawn - @stated) * @weight,
+    slopes: [by_u * -@weight, by_u * @weight, by_v * -@weight, by_v * @weight],
+  }
+}
+
+// Returns the drawn value, and how it grows with each arrow. Without a direction, there's no value.
+fn Term.measure(self, u: Vec, v: Vec) -> (F64, Vec, Vec)? {
+  length = u.length()
+  if @kind == :length {
+    return (length, if length > 0 { u / length } else { vec2(1.0, 0.0) }, vec2(0.0, 0.0))
+  }
+
+  if length <= @speck { return none }
+  along = u / length
+  across = along.perpendicular()
+  if @kind == :offset {
+    return (across.dot(v), across * (-along.dot(v) / length), across)
+  }
+
+  if v.length() <= @speck { return none }
+  turn = across.dot(v).atan2(along.dot(v)).to_degrees()
+  by_u = across * (-1 / length).to_degrees()
+  by_v = v.perpendicular() * (1 / v.length_squared()).to_degrees()
+  if @kind == :slant { return (turn - 180 * (turn / 180).round(), by_u, by_v) }
+  if turn < 0 { (-turn, -by_u, -by_v) } else { (turn, by_u, by_v) }
+}
