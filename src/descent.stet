@@ -1,0 +1,177 @@
+// Moves points downhill to the least strain, by the method of Levenberg and Marquardt. No point is
+// held still, so where the drawing lies on the sheet has no say in the result.
+import math { tau }
+import vectors { vec2 }
+import ./geometry { Vec }
+import ./matrix { Matrix }
+import ./strain { Strain, Term, reach }
+
+// Damping holds each point back, by this share of the stiffness that its measurements give it. It
+// takes a little to keep the whole drawing from drifting.
+const least_damping = 1e-13
+
+const nudge_meters = 0.001
+const nudge_directions = 16
+
+pub fn descend(strain: Strain, start: [Vec]) -> List<Vec> {
+  var places = copy start
+  loop {
+    places = slide(strain, places)
+    if not nudge(strain, edit places) { return places }
+  }
+}
+
+// Follows the slope for as long as that gains more than rounding could.
+fn slide(strain: Strain, start: [Vec]) -> List<Vec> {
+  var places = copy start, damping = least_damping
+  while damping.is_finite() {
+    (total, noise) = (strain.total(places), rounding_in(strain, places))
+    if stride(strain, places, damping) is some(next) {
+      if not next.gain > noise {
+        return if strain.total(next.places) <= total + noise { next.places } else { places }
+      }
+
+      if downhill(strain, next.places, total, damping) is some(lower) {
+        places = lower
+        damping = max(damping / 4, least_damping)
+        continue
+      }
+    }
+
+    damping *= 10
+  }
+
+  places
+}
+
+// A straight stride stretches a wall that should have turned. A second one often mends that.
+fn downhill(strain: Strain, places: [Vec], total: F64, damping: F64) -> List<Vec>? {
+  if strain.total(places) < total { return places }
+
+  mended = try stride(strain, places, damping)
+  if strain.total(mended.places) < total { mended.places } else { none }
+}
+
+// `gain` is about how much less strain there should be at `places`.
+data Stride { places: List<Vec>, gain: F64 }
+
+// Goes to where the strain would be least if every term's slopes stayed as they are.
+fn stride(strain: Strain, places: [Vec], damping: F64) -> Stride? {
+  var matrix = Matrix(first_columns(strain, places.size))
+  var pulls = List.filled(2 * places.size, 0.0), stiffness = List.filled(places.size, 0.0)
+  for term in strain.terms {
+    (points, reading) = (term.points(), term.reading(places))
+    for index, point in points {
+      (row, slope) = (x_row(point, places.size), reading.slopes[index])
+      pulls[row] -= slope.x * reading.off
+      pulls[row + 1] -= slope.y * reading.off
+      stiffness[point] += slope.length_squared()
+      for other_index, other in points {
+        add_product(edit matrix, row, slope, x_row(other, places.size), reading.slopes[other_index])
+      }
+    }
+  }
+
+  // Any amount holds a point that no measurement pulls on.
+  for point, amount in stiffness {
+    (row, held) = (x_row(point, places.size), if amount > 0 { amount * damping } else { 1.0 })
+    matrix.add(row, row, held)
+    matrix.add(row + 1, row + 1, held)
+  }
+
+  moves = try matrix.solve(pulls)
+  var moved = copy places, gain = 0.0
+  for point, edit place in moved {
+    row = x_row(point, places.size)
+    place += vec2(moves[row], moves[row + 1])
+    gain += moves[row] * pulls[row] + moves[row + 1] * pulls[row + 1]
+  }
+
+  Stride { places: moved, gain }
+}
+
+// The row for y comes next. The points that were fixed first come last, since many others may be
+// measured from them, and then only their own rows are long.
+fn x_row(point: Int, count: Int) -> Int { 2 * (count - 1 - point) }
+
+fn first_columns(strain: Strain, count: Int) -> List<Int> {
+  var firsts = List.filled_by(2 * count, row => row - row % 2)
+  for term in strain.terms {
+    column = x_row(term.points().max() else panic("a term has points"), count)
+    for point in term.points() {
+      row = x_row(point, count)
+      firsts[row] = min(firsts[row], column)
+      firsts[row + 1] = firsts[row]
+    }
+  }
+
+  firsts
+}
+
+fn add_product(edit matrix: Matrix, row: Int, slope: Vec, column: Int, other: Vec) {
+  if column > row { return }
+
+  matrix.add(row, column, slope.x * other.x)
+  matrix.add(row + 1, column, slope.y * other.x)
+  matrix.add(row + 1, column + 1, slope.y * other.y)
+  if column < row { matrix.add(row, column + 1, slope.x * other.y) }
+}
+
+// Returns how much the strain can change from the rounding of coordinates alone.
+fn rounding_in(strain: Strain, places: [Vec]) -> F64 {
+  grain = F64.epsilon() * reach(places)
+  strain.terms.sum(term => {
+    reading = term.reading(places)
+    error = grain * reading.slopes.sum(slope => slope.length())
+    error * (2 * reading.off.abs() + error)
+  })
+}
+
+// Moves each point a millimeter, if that lessens the strain, and returns whether any moved. A slope
+// doesn't show that a straight wall would rather buckle, or that an angle is about to fold over.
+fn nudge(strain: Strain, edit places: [Vec]) -> Bool {
+  var terms_at = List.filled(places.size, List<Term>())
+  for term in strain.terms {
+    for index, point in term.points() {
+      if not term.points()[..index].has(point) { terms_at[point].push(term) }
+    }
+  }
+
+  noise = rounding_in(strain, places)
+  var has_moved = false
+  for point, terms in terms_at {
+    (home, loosest) = (places[point], loosest_bearing(terms, point, places))
+    var best = home, least = terms.sum(term => term.square(places)) - noise
+    for turn in 0..nudge_directions {
+      bearing = loosest + tau * F64(turn) / F64(nudge_directions)
+      places[point] = home + vec2(bearing.cos(), bearing.sin()) * nudge_meters
+      total = terms.sum(term => term.square(places))
+      if total < least {
+        (best, least) = (places[point], total)
+        has_moved = true
+      }
+    }
+
+    places[point] = best
+  }
+
+  has_moved
+}
+
+// Returns the direction in which a point's measurements hold it least, in radians. A wall buckles
+// only if it's pushed almost exactly that way.
+fn loosest_bearing(terms: [Term], point: Int, places: [Vec]) -> F64 {
+  // Doubling each slope's angle makes opposite slopes add up.
+  var doubled = vec2(0.0, 0.0)
+  for term in terms {
+    reading = term.reading(places)
+    var slope = vec2(0.0, 0.0)
+    for index, other in term.points() {
+      if other == point { slope += reading.slopes[index] }
+    }
+
+    doubled += slope.rotate(slope)
+  }
+
+  (-doubled.y).atan2(-doubled.x) / 2
+}
