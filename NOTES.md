@@ -76,7 +76,7 @@
 - The sides that a fit or a refit has to keep are the program's `where` lines. So they include an
   alignment's order, even in a refit without that alignment.
 - A fit that flattens three points onto a line goes against their side. It counts as flat once it's
-  within a millionth of their size, unless it began about that close.
+  within a hundred-thousandth of their size, unless it began about that close.
 - An alignment's order adds nothing to the strain, but still counts toward whether it agrees.
 - A measurement adds nothing to the strain while two of its points are in one place, so that it has
   no direction. It disagrees, as in `run`. If it's a suspect with no drawn value, its line ends before

@@ -21,15 +21,13 @@ pub fn descend(strain: Strain, start: [Vec]) -> List<Vec> {
   }
 }
 
-// Follows the slope for as long as that gains more than rounding could.
+// Follows the slope until it's level.
 fn slide(strain: Strain, start: [Vec]) -> List<Vec> {
   var places = copy start, damping = least_damping
   while damping.is_finite() {
     (total, noise) = (strain.total(places), rounding_in(strain, places))
     if stride(strain, places, damping) is some(next) {
-      if not next.gain > noise {
-        return if strain.total(next.places) <= total + noise { next.places } else { places }
-      }
+      if not next.gain > noise { return close_in(strain, places, damping, total + noise) }
 
       if downhill(strain, next.places, total, damping) is some(lower) {
         places = lower
@@ -39,6 +37,19 @@ fn slide(strain: Strain, start: [Vec]) -> List<Vec> {
     }
 
     damping *= 10
+  }
+
+  places
+}
+
+// The last gains are too small to show in the strain, but a loosely held point may still have some
+// way to go. So this strides on for as long as they shrink quickly.
+fn close_in(strain: Strain, start: [Vec], damping: F64, most_strain: F64) -> List<Vec> {
+  var places = copy start, gain = F64.infinity()
+  while stride(strain, places, damping) is some(next)
+      and 0 < next.gain < gain / 2
+      and strain.total(next.places) <= most_strain {
+    (places, gain) = (next.places, next.gain)
   }
 
   places

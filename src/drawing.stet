@@ -10,6 +10,7 @@ pub data Drawing {
   sheet: Sheet,
   unfixed: Unfixed,
   crossing_angles: Map<Point, F64>,
+  touching: List<Point>,           // The curves of these points' steps only touch.
   stages: ProofOnly<List<Sheet>>,  // The sheet as it was before each step.
 }
 
@@ -38,7 +39,7 @@ pub fn draw(program: Program) -> Drawing {
   claim keeps_sides(result.sheet, program.steps)
 
   var sheet = Sheet(program.start, program.measurements)
-  var unfixed = Unfixed(), crossing_angles = Map<Point, F64>()
+  var unfixed = Unfixed(), crossing_angles = Map<Point, F64>(), touching = List<Point>()
   var stages: ProofOnly<List<Sheet>> = proof_only([])
   for index, step in program.steps {
     invariant every point: Point {
@@ -74,10 +75,16 @@ pub fn draw(program: Program) -> Drawing {
 
     sheet.put(step.point, crossing.place)
     crossing_angles[step.point] = crossing.angle
+    if crossing.is_touch { touching.push(step.point) }
   }
 
   for point, reasons in program.unfixed { unfixed[point] = reasons }
-  Drawing { sheet, unfixed, crossing_angles, stages }
+  Drawing { sheet, unfixed, crossing_angles, touching, stages }
+}
+
+// Returns a drawing that has all of its points, and wasn't made by steps.
+pub fn Drawing.of(take sheet: Sheet) -> Drawing {
+  Drawing { sheet, unfixed: Map(), crossing_angles: Map(), touching: [], stages: proof_only([]) }
 }
 
 // Returns the sheet that `draw` would give with other values. It doesn't say why a point has no

@@ -20,7 +20,7 @@ pub type Trouble =
   | no_direction(Wall)  // Its ends were drawn in the same place.
 
 // `angle` is in degrees. The shallower it is, the farther a small error moves the place.
-pub data Crossing { place: Vec, angle: F64 }
+pub data Crossing { place: Vec, angle: F64, is_touch: Bool }
 
 pub fn Sheet.new(start: Start, measurements: Measurements) -> Sheet {
   length = length_of(start.by, measurements)
@@ -42,6 +42,15 @@ pub spec fn Sheet.is_part_of(self, whole: Sheet) -> Bool {
 pub fn Sheet.put(edit self, point: Point, place: Vec) {
   @places[point] = place
   @reach = max(@reach, place.length())
+}
+
+// Returns a sheet with the same points, at `places`, which are in the order of this one's.
+pub fn Sheet.moved_to(self, places: [Vec]) -> Sheet {
+  require places.size == @places.size
+
+  var sheet = Sheet { places: @places, reach: 0 }
+  for index, point in @places.keys() { sheet.put(point, places[index]) }
+  sheet
 }
 
 fn Sheet.coincide(self, a: Vec, b: Vec) -> Bool { distance(a, b) <= rounding * @reach }
@@ -95,7 +104,8 @@ pub fn Sheet.locate(self, step: Step, measurements: Measurements) -> Crossing {
   (first, second) = (@shape(step.first, measurements), @shape(step.second, measurements))
   crossings = geometry.crossings(first, second) catch miss { fail Trouble.miss(miss) }
   place = @choose(step, crossings)
-  Crossing { place, angle: geometry.crossing_angle(first, second, place) }
+  is_touch = crossings.size == 1 and (first is :circle(_, _) or second is :circle(_, _))
+  Crossing { place, angle: geometry.crossing_angle(first, second, place), is_touch }
 }
 
 fn Sheet.choose(self, step: Step, crossings: [Vec]) -> Vec {

@@ -1,0 +1,58 @@
+// Fits a drawing to all that was measured, used or spare.
+import vectors { vec2 }
+import ./descent { descend }
+import ./drawing { Drawing, Tolerance }
+import ./geometry { Vec }
+import ./measurement { Measurements, Point }
+import ./program { Program }
+import ./sheet { Sheet }
+import ./side { Side, is_decisive }
+import ./strain { Strain }
+
+pub type NoFit = unfixed | touching(Point) | against(Side)
+
+// Strain hardly changes as a triangle goes flat, so a descent stops a little short of that. A side
+// whose margin has shrunk to this has a point on its line.
+const flat_margin = 1e-5
+
+// `drawn` is what the program's steps give.
+pub fn fit(program: Program, drawn: Drawing, tolerance: Tolerance) -> Drawing {
+  if not drawn.unfixed.is_empty() { fail NoFit.unfixed }
+  if drawn.touching.first() is some(point) { fail NoFit.touching(point) }
+
+  sheet = settle(drawn.sheet, program.measurements, tolerance)
+  if broken_side(program, drawn.sheet, sheet) is some(side) { fail NoFit.against(side) }
+  Drawing.of(sheet)
+}
+
+fn settle(sheet: Sheet, measurements: Measurements, tolerance: Tolerance) -> Sheet {
+  start = sheet.places.values()
+  strain = Strain(measurements, tolerance, sheet.places.keys(), start)
+  moved = sheet.moved_to(seen_from_start(descend(strain, start)))
+
+  // If there was nothing to gain, rounding may have made it a hair worse.
+  if strain.total(moved.places.values()) < strain.total(start) { moved } else { sheet }
+}
+
+// A sheet's first two points are the start, which runs from its origin along its x axis.
+fn seen_from_start(places: [Vec]) -> List<Vec> {
+  origin = places[0]
+  x_axis = (places[1] - origin).normalize() else vec2(1.0, 0.0)
+  places.map(place => vec2(x_axis.dot(place - origin), x_axis.cross(place - origin)))
+}
+
+// Returns the first side in the program that was lost in moving from `before` to `after`.
+fn broken_side(program: Program, before: Sheet, after: Sheet) -> Side? {
+  for step in program.steps {
+    for side in step.sides {
+      now = margin(side, after)
+      if not is_decisive(now) or now <= min(flat_margin, margin(side, before) / 2) { return side }
+    }
+  }
+
+  none
+}
+
+fn margin(side: Side, sheet: Sheet) -> F64 {
+  side.kind.margin(sheet.at(side.first), sheet.at(side.second), sheet.at(side.third))
+}
