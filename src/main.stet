@@ -3,6 +3,7 @@ import cli
 import io
 import ./compiler { NoDistance }
 import ./drawing { Tolerance }
+import ./fitting
 import ./inputs
 import ./listing
 import ./measurement { Measurements }
@@ -15,6 +16,7 @@ import ./syntax { BadLine }
 type Command =
   | compile(plan: cli.FileOrDash)   // print a plan's construction program
   | run(file: cli.FileOrDash, Run)  // print the coordinates and checks of a program or a plan
+  | fit(file: cli.FileOrDash, Fit)  // print the drawing that best fits all that was measured
 
 // It may have a decimal comma. Unlike a number in a plan, it may have a sign or an exponent too.
 data Number { value: F64 }
@@ -37,9 +39,24 @@ data Run {
   angle_tolerance: Allowance = Number { value: 0.5 },  // how far an angle may disagree
 }
 
+// A fit divides by its tolerances.
+type Divisor = Number where 0 < it.value and it.value.is_finite(), "has to be more than 0"
+
+data Fit {
+  set: List<(Text, Text)>,                           // give a distance or an angle another value
+  tolerance: Divisor = Number { value: 0.01 },       // how far a length may disagree
+  angle_tolerance: Divisor = Number { value: 0.5 },  // how far an angle may disagree
+}
+
 Command is cli.Cli
 
 Run is cli.Cli {
+  set as "--set NAME=VALUE",
+  tolerance as "--tolerance METERS",
+  angle_tolerance as "--angle-tolerance DEGREES"
+}
+
+Fit is cli.Cli {
   set as "--set NAME=VALUE",
   tolerance as "--tolerance METERS",
   angle_tolerance as "--angle-tolerance DEGREES"
@@ -58,14 +75,16 @@ type Stop { exit: Exit, message: Text }
 fn main() -> u8 {
   // A run that's flawed, or that stops early, never exits with 0.
   claim if run called { (result == 0) == (run returned :good) }
+  claim if fit called { (result == 0) == (fit returned :good) }
   claim if result == 0 {
-    run returned :good or compile returned :good or cli.report returned 0
+    run returned :good or fit returned :good or compile returned :good or cli.report returned 0
   }
 
   command = cli.read<Command>("riscar") catch e { return cli.report(e) }
   exit = match command {
     :compile(file) => compile(file.path())
     :run(file, options) => run(file.path(), options)
+    :fit(file, options) => fit(file.path(), options)
   } catch stop {
     io.print_error("riscar: {stop.message}")
     stop.exit
@@ -97,18 +116,37 @@ fn run(file: Path?, options: Run) -> Exit {
       and (result == :good) == shown.is_good(reported, allowed)
   }
 
-  text = read_text(file)
-  program = if listing.is_program(text) {
-    saved_program(text, options.set)
-  } else {
-    parsed = read_plan(text)
-    compile_plan(Plan { ..parsed, measurements: with_values(parsed.measurements, options.set) })
-  }
-
+  program = load(file, options.set)
   drawn = drawing.draw(program)
   tolerance = Tolerance { meters: options.tolerance.value, degrees: options.angle_tolerance.value }
   print(report.report(program, drawn, tolerance))
   if drawn.is_good(program, tolerance) { :good } else { :flawed }
+}
+
+fn fit(file: Path?, options: Fit) -> Exit {
+  program = load(file, options.set) catch stop {
+    // A plan with no distance has no program, and so none of its points is fixed.
+    if stop.exit == :flawed { print(report.not_fitted(:unfixed)) }
+    fail stop
+  }
+
+  drawn = drawing.draw(program)
+  tolerance = Tolerance { meters: options.tolerance.value, degrees: options.angle_tolerance.value }
+  fitted = fitting.fit(program, drawn, tolerance) catch reason {
+    print(report.not_fitted(reason) + report.report(program, drawn, tolerance))
+    return if drawn.is_good(program, tolerance) { :good } else { :flawed }
+  }
+
+  print(report.fit_report(program, drawn, fitted, tolerance))
+  if fitted.is_good(program, tolerance) { :good } else { :flawed }
+}
+
+fn load(file: Path?, values: [(Text, Text)]) -> Program {
+  text = read_text(file)
+  if listing.is_program(text) { return saved_program(text, values) }
+
+  parsed = read_plan(text)
+  compile_plan(Plan { ..parsed, measurements: with_values(parsed.measurements, values) })
 }
 
 fn saved_program(text: Str, values: [(Text, Text)]) -> Program {

@@ -528,3 +528,168 @@ test "a distance is tried 0.01 m off, whatever the tolerances" with scenarios {
       == CommandResult { exit_code: 0, stdout }
   })
 }
+
+test "a fit passes a room whose every measurement is a few millimeters off" with scenarios {
+  input = """
+    base A B
+    distance A B 4.507
+    distance B C 2.748
+    distance C D 3.134
+    distance D E 3.183
+    distance E A 2.825
+    distance A C 5.821
+    distance A D 4.964
+    distance B D 4.733
+    distance B E 5.577
+    distance C E 5.505
+    C left of A B
+    D left of A C
+    E left of A D
+    """
+  stdout = """
+    Points, in meters, with A at the origin and B on the x axis
+      point       x      y
+      A       0.000  0.000
+      B       4.504  0.000
+      C       5.181  2.662
+      D       2.500  4.287
+      E      -0.319  2.806
+
+    Measurements, allowing 0.01 m and 0.5°
+      measurement   stated    drawn    off by
+      A-B          4.507 m  4.504 m  -0.003 m  ok
+      A-C          5.821 m  5.825 m   0.004 m  ok
+      A-D          4.964 m  4.963 m  -0.001 m  ok
+      B-C          2.748 m  2.747 m  -0.001 m  ok
+      B-D          4.733 m  4.733 m   0.000 m  ok
+      B-E          5.577 m  5.580 m   0.003 m  ok
+      C-D          3.134 m  3.135 m   0.001 m  ok
+      C-E          5.505 m  5.501 m  -0.004 m  ok
+      D-E          3.183 m  3.184 m   0.001 m  ok
+      E-A          2.825 m  2.824 m  -0.001 m  ok
+
+    """
+  with_tool(() => {
+    expect run_command("fit -", input: input) == CommandResult { exit_code: 0, stdout }
+  })
+}
+
+test "a fit that goes against a side gives way to the run" with scenarios {
+  input = """
+    base A B
+    distance A B 3.00
+    distance B C 2.00
+    angle A B C 179.8
+    C left of A B
+    distance A D 4.00
+    distance B D 2.65
+    D left of A B
+    distance C D 3.40
+    """
+  stdout = """
+    Not fitted, as the best fit goes against C left of A B.
+    Points, in meters, with A at the origin and B on the x axis
+      point      x      y
+      A      0.000  0.000
+      B      3.000  0.000
+      C      5.000  0.007
+      D      2.940  2.712
+
+    Checks, allowing 0.01 m and 0.5°
+      measurement   stated    drawn   off by
+      B-D          2.650 m  2.713 m  0.063 m  DISAGREES
+
+    """
+  with_tool(() => {
+    expect run_command("fit -", input: input) == CommandResult { exit_code: 1, stdout }
+  })
+}
+
+test "a plan whose points aren't all fixed isn't fitted" with scenarios {
+  input = """
+    distance A B 4
+    distance A C 1
+    distance B C 2
+    C left of A B
+    """
+  stdout = """
+    Not fitted, as some points aren't fixed.
+    Points, in meters, with A at the origin and B on the x axis
+      point      x      y
+      A      0.000  0.000
+      B      4.000  0.000
+
+    Not fixed
+      C: the circle around A and the circle around B fail to meet by 1.000 m; responsible: A-C = 1, B-C = 2, A-B = 4
+
+    Checks, allowing 0.01 m and 0.5°
+      measurement  stated  drawn  off by
+      A-C               -      -       -  not checked, as C isn't fixed
+      B-C               -      -       -  not checked, as C isn't fixed
+
+    """
+  with_tool(() => {
+    expect run_command("fit -", input: input) == CommandResult { exit_code: 1, stdout }
+  })
+}
+
+test "a plan that isn't fitted gets the run's report, messages and exit code" with scenarios {
+  unfixed = "Not fitted, as some points aren't fixed.\n"
+  touching = "Not fitted, as the lines or circles of M only touch.\n"
+  flat = "distance A B 4\ndistance A M 1.3\ndistance B M 2.7"
+  with_tool(() => {
+    lacking = run_command("compile -", input: "distance A B 4\ndistance B C 3").stdout
+    for (input, line, exit_code) in [
+      (lacking, unfixed, 1),
+      ("right-angle A B C", unfixed, 1),
+      (flat, touching, 0),
+      ("{flat}\ndistance B A 4.02", touching, 1),
+    ] {
+      ran = run_command("run -", input: input)
+      expect run_command("fit -", input: input)
+        == CommandResult { exit_code, stdout: line + ran.stdout, stderr: ran.stderr }
+    }
+  })
+}
+
+test "a fit takes a run's options, but no tolerance of 0" with scenarios {
+  with_tool(() => {
+    expect run_command("fit room").exit_code == 0
+    expect run_command("fit room --tolerance 0,002").exit_code == 1
+    expect run_command("fit room --set B-D=5,2").exit_code == 1
+    expect run_command("fit room --set B-A=1") == refusal("--set: no measurement is named `B-A`")
+    expect run_command("fit -", input: "# nothing") == refusal("the plan is empty")
+    for option in ["--tolerance", "--angle-tolerance"] {
+      for typed in ["0", "0,0", "-0", "-1"] {
+        expect run_command("fit room {option} {typed}")
+          == refusal("{option}: has to be more than 0 (see --help)")
+      }
+    }
+  })
+}
+
+test "a fit passes a measurement that's off by exactly the tolerance" with scenarios {
+  plan = "distance A B 4\ndistance B C 3\nangle A B C 100\nangle C B A 101\nC left of A B"
+  with_tool(() => {
+    expect run_command("fit -", input: "{plan}\ndistance B A 4.02").exit_code == 0
+    expect run_command("fit -", input: "{plan}\ndistance B A 4.02001").exit_code == 1
+    expect run_command("fit - --set C-B-A=101.0001", input: plan).exit_code == 1
+  })
+}
+
+test "a fit is printed from the start if the run is, even if it draws the base" with scenarios {
+  twins = "distance A B 4\ndistance A C 5\ndistance B C 3\nC left of A B\n"
+    + "distance A D 5\ndistance B D 3\nD left of A B\nbase C D\ndistance D B 3.01"
+  points = """
+    The base C D isn't drawn as a line, so the start stands in for it.
+    Points, in meters, with A at the origin and B on the x axis
+      point      x      y
+      A      0.000  0.000
+      B      4.000  0.000
+      C      4.000  3.000
+    """
+  with_tool(() => {
+    expect run_command("run -", input: twins).stdout.starts_with("{points}\n  D      4.000  3.000")
+    expect run_command("fit -", input: twins).stdout.starts_with("{points}\n  D      3.996  3.005")
+  })
+}

@@ -1,6 +1,7 @@
 // Lays out a drawing for the architect to read.
 import unicode
 import ./drawing { Drawing, Finding, Tolerance }
+import ./fitting { NoFit }
 import ./geometry { Vec }
 import ./measurement { Point, Unit, Wall }
 import ./program { Program, Unfixed }
@@ -10,14 +11,44 @@ import ./sensitivity { largest_moves }
 const shallow_degrees = 5
 
 pub fn report(program: Program, drawing: Drawing, tolerance: Tolerance) -> Text {
+  view = view_of(program, drawing)
   sections = [
-    points(program, drawing),
+    points(program, view),
     section("Not fixed", unfixed_lines(drawing.unfixed)),
-    section("Sensitive to small errors", shallow_lines(drawing) + move_lines(program, drawing)),
+    section("Sensitive to small errors", shallow_lines(drawing) + move_lines(program, view)),
     checks(program, drawing, tolerance),
     strained(program, drawing, tolerance),
   ]
   sections.filter(text => not text.is_empty()).join("\n")
+}
+
+// `drawn` is what the program's steps give, and `fitted` is where its points went from there.
+pub fn fit_report(program: Program, drawn: Drawing, fitted: Drawing, tolerance: Tolerance) -> Text {
+  view = if view_of(program, drawn).base is none {
+    from_start(fitted)
+  } else {
+    view_of(program, fitted)
+  }
+
+  names = program.measurements.keys().sorted()
+  sections = [
+    points(program, view),
+    section(
+      "Measurements, {allowing(tolerance)}",
+      finding_lines(names, program, fitted, tolerance),
+    ),
+  ]
+  sections.filter(text => not text.is_empty()).join("\n")
+}
+
+pub fn not_fitted(reason: NoFit) -> Text {
+  cause = match reason {
+    :unfixed => "some points aren't fixed"
+    :touching(point) => "the lines or circles of {point} only touch"
+    :against(side) => "the best fit goes against {side.written()}"
+  }
+
+  "Not fitted, as {cause}.\n"
 }
 
 fn section(title: Str, lines: [Text]) -> Text {
@@ -29,12 +60,23 @@ fn table_lines(rows: [List<Text>]) -> List<Text> {
   unicode.format_table(rows, [:left, :right, :right, :right]).lines().map(line => "{line}")
 }
 
-fn points(program: Program, drawing: Drawing) -> Text {
+// The coordinates that are printed. If there's no base, they're the sheet's own.
+data View { base: Wall?, places: Map<Point, Vec> }
+
+fn view_of(program: Program, drawing: Drawing) -> View {
   base = program.base else program.start.wall
-  if drawing.sheet.coordinates(base) is some(places) { return point_table(base, places) }
+  places = drawing.sheet.coordinates(base) else return from_start(drawing)
+  View { base, places }
+}
+
+fn from_start(drawing: Drawing) -> View { View { base: none, places: drawing.sheet.places } }
+
+fn points(program: Program, view: View) -> Text {
+  base = program.base else program.start.wall
+  if view.base is not none { return point_table(base, view.places) }
 
   "The base {base.from} {base.to} isn't drawn as a line, so the start stands in for it.\n"
-    + point_table(program.start.wall, drawing.sheet.places)
+    + point_table(program.start.wall, view.places)
 }
 
 fn point_table(base: Wall, places: Map<Point, Vec>) -> Text {
@@ -62,14 +104,8 @@ fn shallow_lines(drawing: Drawing) -> List<Text> {
   })
 }
 
-// Moves are measured in the coordinates that `points` prints.
-fn move_lines(program: Program, drawing: Drawing) -> List<Text> {
-  base = program.base else program.start.wall
-  moves = match drawing.sheet.coordinates(base) {
-    some(places) => largest_moves(program, places, base)
-    none => largest_moves(program, drawing.sheet.places, none)
-  }
-
+fn move_lines(program: Program, view: View) -> List<Text> {
+  moves = largest_moves(program, view.places, view.base)
   moves.keys().sorted().map(point => {
     move = moves[point]
     slip = "{move.slip.amount}{move.slip.unit.symbol}"
@@ -83,8 +119,11 @@ fn checks(program: Program, drawing: Drawing, tolerance: Tolerance) -> Text {
     return "No measurement is spare, so nothing checks the drawing.\n"
   }
 
-  allowed = "{tolerance.meters.without_exponent()} m and {tolerance.degrees.without_exponent()}°"
-  section("Checks, allowing {allowed}", finding_lines(names, program, drawing, tolerance))
+  section("Checks, {allowing(tolerance)}", finding_lines(names, program, drawing, tolerance))
+}
+
+fn allowing(tolerance: Tolerance) -> Text {
+  "allowing {tolerance.meters.without_exponent()} m and {tolerance.degrees.without_exponent()}°"
 }
 
 // A measurement that a step uses nearly always holds exactly, and is shown only if it doesn't.
