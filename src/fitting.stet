@@ -25,6 +25,17 @@ pub fn fit(program: Program, drawn: Drawing, tolerance: Tolerance) -> Drawing {
   Drawing.of(sheet)
 }
 
+// Fits again from a fitted drawing, with other measurements. Returns none if that loses a side.
+pub fn refit(
+  program: Program,
+  fitted: Drawing,
+  measurements: Measurements,
+  tolerance: Tolerance,
+) -> Drawing? {
+  sheet = settle(fitted.sheet, measurements, tolerance)
+  if broken_side(program, fitted.sheet, sheet) is none { Drawing.of(sheet) } else { none }
+}
+
 fn settle(sheet: Sheet, measurements: Measurements, tolerance: Tolerance) -> Sheet {
   start = sheet.places.values()
   strain = Strain(measurements, tolerance, sheet.places.keys(), start)

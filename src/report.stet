@@ -5,17 +5,18 @@ import ./fitting { NoFit }
 import ./geometry { Vec }
 import ./measurement { Point, Unit, Wall }
 import ./program { Program, Unfixed }
-import ./sensitivity { largest_moves }
+import ./sensitivity { Move, largest_fitted_moves, largest_moves }
 
 // Where curves cross at less than this, an error of 1 cm moves their point by more than 10 cm.
 const shallow_degrees = 5
 
 pub fn report(program: Program, drawing: Drawing, tolerance: Tolerance) -> Text {
   view = view_of(program, drawing)
+  moves = largest_moves(program, view.places, view.base)
   sections = [
     points(program, view),
     section("Not fixed", unfixed_lines(drawing.unfixed)),
-    section("Sensitive to small errors", shallow_lines(drawing) + move_lines(program, view)),
+    section("Sensitive to small errors", shallow_lines(drawing) + move_lines(moves)),
     checks(program, drawing, tolerance),
     strained(program, drawing, tolerance),
   ]
@@ -30,9 +31,11 @@ pub fn fit_report(program: Program, drawn: Drawing, fitted: Drawing, tolerance: 
     view_of(program, fitted)
   }
 
+  moves = largest_fitted_moves(program, fitted, tolerance, view.places, view.base)
   names = program.measurements.keys().sorted()
   sections = [
     points(program, view),
+    section("Sensitive to small errors", move_lines(moves)),
     section(
       "Measurements, {allowing(tolerance)}",
       finding_lines(names, program, fitted, tolerance),
@@ -104,8 +107,7 @@ fn shallow_lines(drawing: Drawing) -> List<Text> {
   })
 }
 
-fn move_lines(program: Program, view: View) -> List<Text> {
-  moves = largest_moves(program, view.places, view.base)
+fn move_lines(moves: Map<Point, Move>) -> List<Text> {
   moves.keys().sorted().map(point => {
     move = moves[point]
     slip = "{move.slip.amount}{move.slip.unit.symbol}"

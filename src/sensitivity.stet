@@ -1,9 +1,10 @@
 // Finds the points that a small error in one measurement would move far. It goes by trials, each of
-// which follows a program's steps with one value a little more or less.
-import ./drawing { redraw }
+// which follows a program's steps, or fits again, with one value a little more or less.
+import ./drawing { Drawing, Tolerance, redraw }
+import ./fitting { refit }
 import ./geometry { Vec, distance, rounding }
 import ./inputs
-import ./measurement { Measurement, Point, Unit, Wall }
+import ./measurement { Measurement, Measurements, Point, Unit, Wall }
 import ./program { Program }
 import ./sheet { Sheet }
 
@@ -19,16 +20,39 @@ pub data Move { name: Text, slip: Slip, meters: F64 }
 // Returns the largest move of each point that some trial moves far. `places` has the coordinates
 // that are taken from `base`, or the sheet's own if that's none.
 pub fn largest_moves(program: Program, places: Map<Point, Vec>, base: Wall?) -> Map<Point, Move> {
-  spare = Set.of(program.checks())
-  var measurements = copy program.measurements, moves = Map<Point, Move>()
-
   // No step reads a spare measurement, so it can't move anything.
-  for name in program.measurements.keys().filter(key => not spare.has(key)).sorted() {
+  spare = Set.of(program.checks())
+  used = program.measurements.keys().filter(name => not spare.has(name))
+  moves_by(program, used, places, changed => coordinates(redraw(program, changed), base))
+}
+
+// The same for a fitted drawing, which every measurement has a hand in.
+pub fn largest_fitted_moves(
+  program: Program,
+  fitted: Drawing,
+  tolerance: Tolerance,
+  places: Map<Point, Vec>,
+  base: Wall?,
+) -> Map<Point, Move> {
+  moves_by(program, program.measurements.keys(), places, changed => {
+    coordinates((try refit(program, fitted, changed, tolerance)).sheet, base)
+  })
+}
+
+// `places_with` returns a trial's coordinates, or none if it doesn't count.
+fn moves_by(
+  program: Program,
+  names: [Text],
+  places: Map<Point, Vec>,
+  places_with: fn(Measurements) -> Map<Point, Vec>?,
+) -> Map<Point, Move> {
+  var measurements = copy program.measurements, moves = Map<Point, Move>()
+  for name in names.sorted() {
     stated = program.measurements[name]
     slip = slip_of(stated) else continue
     for trial in trials(name, stated, slip) {
       measurements[name] = trial
-      moved = coordinates(redraw(program, measurements), base) else continue
+      moved = places_with(measurements) else continue
       for point, place in places {
         meters = distance(place, moved.get(point) else continue)
         if is_far(meters) and (moves.get(point) is not some(largest) or largest.is_under(meters)) {

@@ -1,8 +1,9 @@
 import ./compiler { compile }
 import ./drawing { Tolerance, draw }
+import ./fitting { fit }
 import ./listing { read_program, write_program }
 import ./plan { read_plan }
-import ./report { report }
+import ./report { fit_report, report }
 
 // A plan's lines are separated by semicolons here.
 fn compiled(lines: Str) -> Program { compile(read_plan(lines.replace(";", "\n"))) }
@@ -90,4 +91,50 @@ test "a trial goes on past a step that fails" {
 test "moves are in the order of the table, and not that of the steps" {
   plan = "{spike}; distance X C 0.1; right-angle A X C; C left of A X"
   expect moves(compiled(plan)) == ["C: 0.01 m in A-B moves it by 0.115 m", spike_move]
+}
+
+// Returns all that a fit's report has under that title.
+fn fitted_moves(program: Program) -> List<Text> {
+  (drawn, tolerance) = (draw(program), Tolerance { meters: 0.01, degrees: 0.5 })
+  printed = fit_report(program, drawn, fit(program, drawn, tolerance), tolerance)
+  section = printed.cut_text("Sensitive to small errors\n").1 else return []
+  section.cut_text("\n\n").0.lines().map(line => "{line.trim()}")
+}
+
+test "with nothing spare, a fit has the run's moves, but no line on a shallow crossing" {
+  plan = "distance A B 0.2; angle B A X 89.5; angle A B X 89.5; X left of A B"
+  expect fitted_moves(compiled(plan)) == ["X: 0.1° in A-B-X moves it by 1.273 m"]
+  expect fitted_moves(compiled(spike)) == [spike_move]
+}
+
+test "in a fit, a spare measurement has trials too, and takes its share of an error" {
+  program = compiled("{spike.replace("87.5", "89")}; distance B A 0.1")
+  expect program.checks() == ["B-A"]
+  expect fitted_moves(program) == ["X: 0.1° in A-B-X moves it by 0.151 m"]
+
+  // Each angle now counts for half.
+  twice = "distance A B 0.2; X left of A B; angle B A X 89.5; angle A B X 89.5; "
+    + "angle X A B 89.5; angle X B A 89.5"
+  renamed = read_program(write_program(compiled(twice)).replace("X-B-A", "A"))
+  expect renamed.checks().has("A")
+  expect fitted_moves(renamed) == ["X: 0.1° in A moves it by 0.603 m"]
+}
+
+test "a refit that loses a side isn't a trial" {
+  // The trials that flatten this triangle would move C by 0.158 m, or by 0.224 m if it's 5.01.
+  plan = "distance A B 10; distance A C 5; C left of A B; distance B C"
+  expect fitted_moves(compiled("{plan} 5.005")) == ["C: 0.01 m in A-B moves it by 0.116 m"]
+  expect fitted_moves(compiled("{plan} 5.01")).is_empty()
+}
+
+test "a fit's moves are measured from the base, and one of exactly 0.1 m gets no line" {
+  arm = "distance A B 100; distance B C 1; angle A B C 90; C left of A B"
+  expect fitted_moves(based_on("A", "B", arm)).is_empty()
+  expect fitted_moves(based_on("C", "B", arm)) == ["A: 0.1° in A-B-C moves it by 0.175 m"]
+
+  plan = "distance A B 0.5; aligned A B C; right-angle B A D; D left of A B; "
+    + "distance A D {each(0.2, 0.3, 0.31, 0.4)}; aligned A D E; parallel B D C E"
+  expect fitted_moves(compiled("{plan}; distance A C 5")).is_empty()
+  expect fitted_moves(compiled("{plan}; distance A C 5.001"))
+    == ["E: 0.01 m in A-D moves it by 0.100 m"]
 }
