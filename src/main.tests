@@ -693,3 +693,146 @@ test "a fit is printed from the start if the run is, even if it draws the base" 
     expect run_command("fit -", input: twins).stdout.starts_with("{points}\n  D      3.996  3.005")
   })
 }
+
+const quarto_program = """
+  riscar program 1
+
+  input A-B = distance A B 4.507
+  input A-C = distance A C 5.821
+  input A-D = distance A D 4.964
+  input B-C = distance B C 2.748
+  input B-D = distance B D 4.733
+  input B-E = distance B E 5.577
+  input C-D = distance C D 3.134
+  input C-E = distance C E 5.505
+  input D-E = distance D E 3.183
+  input E-A = distance E A 2.825
+
+  start A B by A-B
+  fix C
+    on circle around A radius A-C
+    on circle around B radius B-C
+    where C left of A B
+  fix D
+    on circle around A radius A-D
+    on circle around C radius C-D
+    where D left of A C
+  fix E
+    on circle around C radius C-E
+    on circle around A radius E-A
+    where E left of A D
+
+  check B-D
+  check B-E
+  check D-E
+  base A B
+  end
+  """
+
+test "a fit names the one measurement that slipped, and what it should be" with scenarios {
+  stdout = """
+    Points, in meters, with A at the origin and B on the x axis
+      point       x      y
+      A       0.000  0.000
+      B       4.534  0.000
+      C       5.259  2.676
+      D       2.553  4.278
+      E      -0.264  2.815
+
+    Measurements, allowing 0.01 m and 0.5°
+      measurement   stated    drawn    off by
+      A-B          4.507 m  4.534 m   0.027 m  DISAGREES
+      A-C          5.941 m  5.901 m  -0.040 m  DISAGREES
+      A-D          4.964 m  4.982 m   0.018 m  DISAGREES
+      B-C          2.748 m  2.773 m   0.025 m  DISAGREES
+      B-D          4.733 m  4.714 m  -0.019 m  DISAGREES
+      B-E          5.577 m  5.563 m  -0.014 m  DISAGREES
+      C-D          3.134 m  3.145 m   0.011 m  DISAGREES
+      C-E          5.505 m  5.525 m   0.020 m  DISAGREES
+      D-E          3.183 m  3.174 m  -0.009 m  ok
+      E-A          2.825 m  2.828 m   0.003 m  ok
+
+    Suspects
+      A-C: the others agree without it, and make it 5.831 m
+
+    """
+  with_tool(() => {
+    expect run_command("fit - --set A-C=5.941", input: quarto_program)
+      == CommandResult { exit_code: 1, stdout }
+  })
+}
+
+test "a fit says so if no one measurement explains what disagrees" with scenarios {
+  stdout = """
+    Points, in meters, with A at the origin and B on the x axis
+      point       x      y
+      A       0.000  0.000
+      B       4.562  0.000
+      C       5.300  2.692
+      D       2.511  4.238
+      E      -0.176  2.869
+
+    Measurements, allowing 0.01 m and 0.5°
+      measurement   stated    drawn    off by
+      A-B          4.507 m  4.562 m   0.055 m  DISAGREES
+      A-C          5.981 m  5.944 m  -0.037 m  DISAGREES
+      A-D          4.964 m  4.926 m  -0.038 m  DISAGREES
+      B-C          2.748 m  2.792 m   0.044 m  DISAGREES
+      B-D          4.733 m  4.708 m  -0.025 m  DISAGREES
+      B-E          5.577 m  5.539 m  -0.038 m  DISAGREES
+      C-D          3.134 m  3.188 m   0.054 m  DISAGREES
+      C-E          5.505 m  5.479 m  -0.026 m  DISAGREES
+      D-E          2.953 m  3.016 m   0.063 m  DISAGREES
+      E-A          2.825 m  2.874 m   0.049 m  DISAGREES
+
+    Suspects
+      no one measurement explains it
+
+    """
+  with_tool(() => {
+    expect run_command("fit - --set A-C=5.981 --set D-E=2.953", input: quarto_program)
+      == CommandResult { exit_code: 1, stdout }
+  })
+}
+
+test "a right angle can be the suspect" with scenarios {
+  input = """
+    base A B
+    distance A B 4.00
+    distance B C 3.00
+    distance C D 4.18
+    distance D A 2.98
+    distance A C 5.00
+    distance B D 5.13
+    right-angle D A B
+    right-angle A B C
+    C left of A B
+    D left of A B
+    """
+  stdout = """
+    Points, in meters, with A at the origin and B on the x axis
+      point       x      y
+      A       0.000  0.000
+      B       4.011  0.000
+      C       4.022  2.992
+      D      -0.146  2.985
+
+    Measurements, allowing 0.01 m and 0.5°
+      measurement         stated    drawn    off by
+      A-B                4.000 m  4.011 m   0.011 m  DISAGREES
+      A-C                5.000 m  5.013 m   0.013 m  DISAGREES
+      B-C                3.000 m  2.992 m  -0.008 m  ok
+      B-D                5.130 m  5.118 m  -0.012 m  DISAGREES
+      C-D                4.180 m  4.168 m  -0.012 m  DISAGREES
+      D-A                2.980 m  2.988 m   0.008 m  ok
+      right-angle-A-B-C   90.00°   90.20°     0.20°  ok
+      right-angle-D-A-B   90.00°   92.80°     2.80°  DISAGREES
+
+    Suspects
+      right-angle-D-A-B: the others agree without it, and make it 93.46°
+
+    """
+  with_tool(() => {
+    expect run_command("fit -", input: input) == CommandResult { exit_code: 1, stdout }
+  })
+}

@@ -6,6 +6,7 @@ import ./geometry { Vec }
 import ./measurement { Point, Unit, Wall }
 import ./program { Program, Unfixed }
 import ./sensitivity { Move, largest_fitted_moves, largest_moves }
+import ./slips
 
 // Where curves cross at less than this, an error of 1 cm moves their point by more than 10 cm.
 const shallow_degrees = 5
@@ -40,6 +41,7 @@ pub fn fit_report(program: Program, drawn: Drawing, fitted: Drawing, tolerance: 
       "Measurements, {allowing(tolerance)}",
       finding_lines(names, program, fitted, tolerance),
     ),
+    if fitted.is_good(program, tolerance) { "" } else { suspects(program, fitted, tolerance) },
   ]
   sections.filter(text => not text.is_empty()).join("\n")
 }
@@ -167,4 +169,15 @@ fn cells(finding: Finding, tolerance: Tolerance) -> List<Text> {
       if finding.is_within(tolerance) { "ok" } else { "DISAGREES" },
     ]
   }
+}
+
+fn suspects(program: Program, fitted: Drawing, tolerance: Tolerance) -> Text {
+  lines = slips.suspects(program, fitted, tolerance).map(suspect => {
+    line = "{suspect.name}: the others agree without it"
+    if program.measurements[suspect.name] is :aligned(_) { return line }
+    :compared(comparison) = suspect.finding else return line
+    "{line}, and make it {comparison.unit.show(comparison.drawn)}"
+  })
+
+  section("Suspects", if lines.is_empty() { ["no one measurement explains it"] } else { lines })
 }
