@@ -836,3 +836,98 @@ test "a right angle can be the suspect" with scenarios {
     expect run_command("fit -", input: input) == CommandResult { exit_code: 1, stdout }
   })
 }
+
+test "a fit shares out a repeated distance, and says what nothing checks" with scenarios {
+  input = """
+    base A B
+    distance A B 0.800
+    distance A C 9.200
+    distance B C 8.740
+    distance C B 8.752
+    C left of A B
+    """
+  stdout = """
+    Points, in meters, with A at the origin and B on the x axis
+      point      x      y
+      A      0.000  0.000
+      B      0.800  0.000
+      C      5.492  7.381
+
+    Sensitive to small errors
+      C: 0.01 m in A-C moves it by 0.137 m
+
+    Measurements, allowing 0.01 m and 0.5°
+      measurement   stated    drawn    off by
+      A-B          0.800 m  0.800 m   0.000 m  ok
+      A-C          9.200 m  9.200 m   0.000 m  ok
+      B-C          8.740 m  8.746 m   0.006 m  ok
+      C-B          8.752 m  8.746 m  -0.006 m  ok
+
+    Unchecked
+      A-B: a slip of 0.100 m wouldn't show
+      A-C: a slip of 0.100 m wouldn't show
+
+    """
+  with_tool(() => {
+    expect run_command("fit -", input: input) == CommandResult { exit_code: 0, stdout }
+  })
+}
+
+test "a fit weighs every kind of measurement by the tolerances that were asked" with scenarios {
+  input = """
+    # A living room with one slanted wall, and a door from P to Q.
+    base A B
+    distance A B 5,20
+    distance B C 3,10
+    distance C D 2,60
+    distance D E 3,27
+    distance E A 4,85
+    right-angle E A B
+    parallel A E B C
+    diagonal: distance A D 5,87
+    distance B E 7,14
+    distance A C 6,05
+    aligned A P Q B
+    distance A P 0,60
+    distance P Q 0,80
+    E left of A B
+    C left of A B
+    D left of A C
+    """
+  stdout = """
+    Points, in meters, with A at the origin and B on the x axis
+      point       x      y
+      A       0.000  0.000
+      B       5.203  0.000
+      C       5.195  3.104
+      D       3.272  4.866
+      E      -0.007  4.860
+      P       0.600  0.000
+      Q       1.400  0.000
+
+    Measurements, allowing 0.02 m and 0.25°
+      measurement         stated    drawn    off by
+      A-B                5.200 m  5.203 m   0.003 m  ok
+      A-C                6.050 m  6.052 m   0.002 m  ok
+      A-P                0.600 m  0.600 m   0.000 m  ok
+      B-C                3.100 m  3.104 m   0.004 m  ok
+      B-E                7.140 m  7.125 m  -0.015 m  ok
+      C-D                2.600 m  2.608 m   0.008 m  ok
+      D-E                3.270 m  3.279 m   0.009 m  ok
+      E-A                4.850 m  4.860 m   0.010 m  ok
+      P-Q                0.800 m  0.800 m   0.000 m  ok
+      aligned-A-P-Q-B    0.000 m  0.000 m   0.000 m  ok
+      diagonal           5.870 m  5.864 m  -0.006 m  ok
+      parallel-A-E-B-C     0.00°    0.06°     0.06°  ok
+      right-angle-E-A-B   90.00°   90.08°     0.08°  ok
+
+    Unchecked
+      A-P: a slip of 0.200 m wouldn't show
+      P-Q: a slip of 0.200 m wouldn't show
+
+    """
+  with_tool(() => {
+    expect run_command("fit - --tolerance 0,02 --angle-tolerance 0,25", input: input)
+      == CommandResult { exit_code: 0, stdout }
+  })
+}

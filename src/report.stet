@@ -41,7 +41,11 @@ pub fn fit_report(program: Program, drawn: Drawing, fitted: Drawing, tolerance: 
       "Measurements, {allowing(tolerance)}",
       finding_lines(names, program, fitted, tolerance),
     ),
-    if fitted.is_good(program, tolerance) { "" } else { suspects(program, fitted, tolerance) },
+    if fitted.is_good(program, tolerance) {
+      unchecked(program, fitted, tolerance)
+    } else {
+      suspects(program, fitted, tolerance)
+    },
   ]
   sections.filter(text => not text.is_empty()).join("\n")
 }
@@ -180,4 +184,12 @@ fn suspects(program: Program, fitted: Drawing, tolerance: Tolerance) -> Text {
   })
 
   section("Suspects", if lines.is_empty() { ["no one measurement explains it"] } else { lines })
+}
+
+fn unchecked(program: Program, fitted: Drawing, tolerance: Tolerance) -> Text {
+  lines = slips.unchecked(program, fitted, tolerance).map(((name, slip)) => {
+    "{name}: a slip of {slip.unit.show(slip.amount)} wouldn't show"
+  })
+
+  section("Unchecked", lines)
 }

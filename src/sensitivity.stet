@@ -76,7 +76,7 @@ fn slip_of(measurement: Measurement) -> Slip? {
 }
 
 // Each value is typed as it would be for `--set`, so that just the same ones are refused.
-fn trials(name: Str, stated: Measurement, slip: Slip) -> List<Measurement> {
+pub fn trials(name: Str, stated: Measurement, slip: Slip) -> List<Measurement> {
   value = stated.value() else panic("only a measurement that has a value can slip")
   [value + slip.amount, value - slip.amount].filter_map(tried => {
     inputs.with_value(name, stated, tried.without_exponent()) catch _ { return none }

@@ -47,3 +47,37 @@ test "a wall whose ends fall in one place is a suspect with no value" {
   expect listed("Suspects", "{twins}; parallel A B C D")
     == ["parallel-A-B-C-D: the others agree without it"]
 }
+
+test "with nothing spare, every distance and angle is unchecked, but a right angle isn't listed" {
+  expect listed(
+    "Unchecked",
+    "{triangle}; angle A B C 100; right-angle B A D; distance A D 1; D left of A B",
+  )
+    == [
+      "A-B: a slip of 0.100 m wouldn't show",
+      "A-B-C: a slip of 5.00° wouldn't show",
+      "A-D: a slip of 0.100 m wouldn't show",
+      "B-C: a slip of 0.100 m wouldn't show",
+    ]
+}
+
+test "nothing is listed as unchecked while a measurement disagrees" {
+  expect listed("Unchecked", "{triangle}; distance A C 5; distance C A 5.1").is_empty()
+}
+
+// Everything is measured twice but the one that's added.
+const checked = "{triangle}; distance B A 4; distance C B 3"
+
+test "a slip either way is enough, if --set would take it and the sides hold" {
+  angle = each(4, 178, 182, 358)
+  expect listed("Unchecked", "{checked}; angle A B C {angle}")
+    == ["A-B-C: a slip of 5.00° wouldn't show"]
+  expect listed("Unchecked", "{checked}; distance A C 5.01; obtuse A B C")
+    == ["A-C: a slip of 0.100 m wouldn't show"]
+}
+
+test "a slip shows if it would lose a side one way, and --set would refuse it the other" {
+  // D is 5 degrees up from the line of A B, as seen from B.
+  fence = "distance B D 2; distance D B 2; angle A B D 175; angle D B A 175; D left of A B"
+  expect listed("Unchecked", "{checked}; {fence}; angle A B C 177; C right of B D").is_empty()
+}
