@@ -78,8 +78,10 @@
 - A fit that flattens three points onto a line goes against their side. It counts as flat once it's
   within a hundred-thousandth of their size, unless it began about that close.
 - An alignment's order adds nothing to the strain, but still counts toward whether it agrees.
-- A measurement adds nothing to the strain while two of its points are in one place, so that it has
-  no direction. It disagrees, as in `run`. If it's a suspect with no drawn value, its line ends before
-  the comma.
+- If a fit starts with two points of a measurement in one place, so that it has no direction, it adds
+  nothing to the strain until they part. It disagrees, as in `run`. If it's a suspect with no drawn
+  value, its line ends before the comma.
+- After a gross slip there may be no least strain, as two points close in on each other or one runs
+  off. The fit then ends where it has all but stopped gaining.
 - If `run` gives its coordinates from the start, so does `fit`, even if the fit parts the ends of the
   base. The start also stands in if the fit brings them together.

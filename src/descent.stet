@@ -6,9 +6,20 @@ import ./geometry { Vec }
 import ./matrix { Matrix }
 import ./strain { Strain, Term, reach }
 
-// Damping holds each point back, by this share of the stiffness that its measurements give it. It
-// takes a little to keep the whole drawing from drifting.
-const least_damping = 1e-13
+// Each point is held back by this share of the stiffness that its measurements give it, which keeps
+// the whole drawing from drifting.
+const drag = 1e-13
+
+// Damping begins at this many times what rounding does to the strain, as that suits any scale.
+const first_damping = 1e10
+
+// Damping acts this many times sooner on a length that's being stretched.
+const taut_damping = 1e4
+
+// Some slopes have no bottom, as when two points close in on each other, or one runs off. So a
+// descent gives up on a slope once a whole lap takes off less than this share of the strain.
+const least_progress = 1e-3
+const lap_size = 100
 
 const nudge_meters = 0.001
 const nudge_directions = 16
@@ -16,30 +27,38 @@ const nudge_directions = 16
 pub fn descend(strain: Strain, start: [Vec]) -> List<Vec> {
   var places = copy start
   loop {
-    places = slide(strain, places)
-    if not nudge(strain, edit places) { return places }
+    before = strain.total(places)
+    for _ in 0..lap_size {
+      places = slide(strain, places)
+      if not nudge(strain, edit places) { return places }
+    }
+
+    if not is_progress(before, strain.total(places)) { return places }
   }
 }
 
-// Follows the slope until it's level.
-fn slide(strain: Strain, start: [Vec]) -> List<Vec> {
-  var places = copy start, damping = least_damping
-  while damping.is_finite() {
-    (total, noise) = (strain.total(places), rounding_in(strain, places))
-    if stride(strain, places, damping) is some(next) {
-      if not next.gain > noise { return close_in(strain, places, damping, total + noise) }
+fn is_progress(before: F64, after: F64) -> Bool { after < before * (1 - least_progress) }
 
-      if downhill(strain, next.places, total, damping) is some(lower) {
-        places = lower
-        damping = max(damping / 4, least_damping)
-        continue
+// Follows the slope until it's level. There's no damping until a stride goes wrong.
+fn slide(strain: Strain, start: [Vec]) -> List<Vec> {
+  var places = copy start, damping = 0.0
+  loop {
+    before = strain.total(places)
+    for _ in 0..lap_size {
+      (total, noise) = (strain.total(places), rounding_in(strain, places))
+      if stride(strain, places, damping) is some(next) {
+        if not next.gain > noise { return close_in(strain, places, damping, total + noise) }
+        if downhill(strain, next.places, total, damping) is some(lower) {
+          (places, damping) = (lower, damping / 4)
+          continue
+        }
       }
+
+      damping = if damping == 0 { noise * first_damping } else { damping * 10 }
     }
 
-    damping *= 10
+    if not is_progress(before, strain.total(places)) { return places }
   }
-
-  places
 }
 
 // The last gains are too small to show in the strain, but a loosely held point may still have some
@@ -66,7 +85,8 @@ fn downhill(strain: Strain, places: [Vec], total: F64, damping: F64) -> List<Vec
 // `gain` is about how much less strain there should be at `places`.
 data Stride { places: List<Vec>, gain: F64 }
 
-// Goes to where the strain would be least if every term's slopes stayed as they are.
+// Goes to where the strain would be least if every term's slopes stayed as they are. Returns none
+// if that takes more damping, as it does if it's so far that it might land beyond a hill.
 fn stride(strain: Strain, places: [Vec], damping: F64) -> Stride? {
   var matrix = Matrix(first_columns(strain, places.size))
   var pulls = List.filled(2 * places.size, 0.0), stiffness = List.filled(places.size, 0.0)
@@ -81,11 +101,21 @@ fn stride(strain: Strain, places: [Vec], damping: F64) -> Stride? {
         add_product(edit matrix, row, slope, x_row(other, places.size), reading.slopes[other_index])
       }
     }
+
+    // Damping resists a change in each arrow, as a share of its length. So two points that are
+    // close together can still move as one.
+    for (span, length) in term.spans(places) {
+      slack = damping / length / length
+      hold = slack + min(slack * taut_damping, term.tension(places) / 2)
+      add_spring(edit matrix, x_row(span.from, places.size), x_row(span.to, places.size), hold)
+      stiffness[span.from] += hold
+      stiffness[span.to] += hold
+    }
   }
 
   // Any amount holds a point that no measurement pulls on.
   for point, amount in stiffness {
-    (row, held) = (x_row(point, places.size), if amount > 0 { amount * damping } else { 1.0 })
+    (row, held) = (x_row(point, places.size), if amount > 0 { amount * drag } else { 1.0 })
     matrix.add(row, row, held)
     matrix.add(row + 1, row + 1, held)
   }
@@ -98,6 +128,7 @@ fn stride(strain: Strain, places: [Vec], damping: F64) -> Stride? {
     gain += moves[row] * pulls[row] + moves[row + 1] * pulls[row + 1]
   }
 
+  if strain.terms.any(term => term.is_leap(places, moved)) { return none }
   Stride { places: moved, gain }
 }
 
@@ -126,6 +157,14 @@ fn add_product(edit matrix: Matrix, row: Int, slope: Vec, column: Int, other: Ve
   matrix.add(row + 1, column, slope.y * other.x)
   matrix.add(row + 1, column + 1, slope.y * other.y)
   if column < row { matrix.add(row, column + 1, slope.x * other.y) }
+}
+
+fn add_spring(edit matrix: Matrix, one: Int, other: Int, stiffness: F64) {
+  for axis in 0..2 {
+    matrix.add(one + axis, one + axis, stiffness)
+    matrix.add(other + axis, other + axis, stiffness)
+    matrix.add(max(one, other) + axis, min(one, other) + axis, -stiffness)
+  }
 }
 
 // Returns how much the strain can change from the rounding of coordinates alone.

@@ -57,3 +57,13 @@ test "a bent wall whose parts are too short for it is pulled straight" {
   expect audit("aligned A P B", places) is :meters(off_by) and off_by < 1e-6
   expect is_met("distance A B 3.99", places)
 }
+
+test "a descent ends where two points close in on each other, and settles the rest" {
+  // P would have to be short of B for its distance from A, and beyond B for its angle.
+  lines: List<Text> = ["distance A B 4", "distance B P 0.1", "distance A P 3", "angle A B P 170"]
+  var start = straight_wall()
+  start["P"] = start["B"] + vec2(0.1, 0.04)
+  places = descended(lines, start)
+  expect audit("distance B P 0", places) is :meters(gap) and gap < 1e-4
+  expect audit("distance A B 3.5", places) is :meters(off_by) and off_by < 1e-4
+}

@@ -66,3 +66,22 @@ test "of the sides that a fit goes against, the first in the program is named" {
     + "distance A C 1.01; distance Z C 1.01; distance C Z 0.9; C left of A Z"
   expect broken(plan) == "Z left of A B"
 }
+
+test "a fit doesn't leap over a flat angle, to the mirror image of the low point that's near" {
+  sheet = fitted(
+    "distance A B 4.150; distance B A 4.146; distance A C 1.152; distance C A 0.153; "
+      + "distance C B 3.065; distance C B 3.064; angle A B C 6.275; C left of A B"
+  ).sheet
+  expect sheet.at("C").x.is_near(0.795, 0.0005) and sheet.at("C").y.is_near(0.077, 0.0005)
+}
+
+test "a fit ends at a side if a length was written in millimeters" {
+  room = "distance A B 4; distance B C 3; distance A C 5; C left of A B; angle B A D 80; "
+    + "distance A D 3; D left of A B; angle A D C 100; distance B D 4.55"
+  expect broken("{room}; distance D B {each("4550", "4550000", "1{"0".repeat(12)}")}") is not none
+}
+
+test "a fit that runs off with a point goes against its side" {
+  plan = "distance A B 4; angle B A X 89; angle A B X 89; X left of A B; angle X B A 95"
+  expect broken(plan) == "X left of A B"
+}

@@ -81,3 +81,10 @@ test "a slip shows if it would lose a side one way, and --set would refuse it th
   fence = "distance B D 2; distance D B 2; angle A B D 175; angle D B A 175; D left of A B"
   expect listed("Unchecked", "{checked}; {fence}; angle A B C 177; C right of B D").is_empty()
 }
+
+test "a refit that brings a point much nearer doesn't overshoot its side" {
+  expect listed(
+    "Unchecked",
+    "distance A B 5.999; right-angle B A C; angle A B C 86.157; C left of B A",
+  ).has("A-B-C: a slip of 5.00° wouldn't show")
+}

@@ -1,11 +1,15 @@
 // A drawing's strain is the sum of the squares of how far its measurements are off, each divided by
 // its tolerance. It's worked out very often, so points go by their positions in a list of places.
+import arrays
 import vectors { vec2 }
 import ./drawing { Tolerance }
 import ./geometry { Vec, rounding }
 import ./measurement { Measurement, Measurements, Point, opening }
 
-data Arrow { from: Int, to: Int }
+// An angle is nearly flat if its sine is no more than this.
+const flat_sine = 1e-4
+
+pub data Arrow { from: Int, to: Int }
 
 type Kind =
   | length  // of the first arrow
@@ -18,7 +22,7 @@ pub type Term { kind: Kind, first: Arrow, second: Arrow, stated: F64, weight: F6
 
 pub data Strain { terms: List<Term> }
 
-// `places` has the place of each of `points`, and only gives the size of the drawing.
+// `places` has the place that each of `points` starts from.
 pub fn Strain.new(
   measurements: Measurements,
   tolerance: Tolerance,
@@ -34,7 +38,14 @@ pub fn Strain.new(
     measurement = measurements[name]
     ends = measurement.points().map(point => positions[point])
     for (kind, first, second, stated) in parts(measurement, ends) {
-      terms.push(Term { kind, first, second, stated, weight: 1, speck })
+      var term = Term { kind, first, second, stated, weight: 1, speck }
+
+      // If an angle could lose its direction, a descent might shed its strain in that way.
+      if kind != :length and term.measure(first.on(places), second.on(places)) is not none {
+        term.speck = 0
+      }
+
+      terms.push(term)
     }
   }
 
@@ -85,14 +96,42 @@ pub fn Term.points(self) -> [Int; 4] { [@first.from, @first.to, @second.from, @s
 pub data Reading { off: F64, slopes: [Vec; 4] }
 
 pub fn Term.reading(self, places: [Vec]) -> Reading {
-  u = places[@first.to] - places[@first.from]
-  v = places[@second.to] - places[@second.from]
+  (u, v) = (@first.on(places), @second.on(places))
   (drawn, by_u, by_v) = @measure(u, v) else (@stated, vec2(0.0, 0.0), vec2(0.0, 0.0))
   Reading {
     off: (drawn - @stated) * @weight,
     slopes: [by_u * -@weight, by_u * @weight, by_v * -@weight, by_v * @weight],
   }
 }
+
+// Returns the arrows that a term depends on, each with a length. Its slopes hold good while they
+// change by only a small part of that. A term with one such arrow gives it twice.
+pub fn Term.spans(self, places: [Vec]) -> [(Arrow, F64); 2] {
+  least = if @kind == :length { max(@stated, @speck) } else { @speck }
+  other = if @kind == :offset { @first } else { @second }
+  arrays.map([@first, other], span => (span, max(span.on(places).length(), least)))
+}
+
+// Returns whether a move could have passed over a hill in this term. It has one where an arrow has
+// no length, and where an angle folds flat. Only an angle that's nearly flat may fold over.
+pub fn Term.is_leap(self, from: [Vec], to: [Vec]) -> Bool {
+  for (span, length) in @spans(from) {
+    if (span.on(to) - span.on(from)).length() > length / 2 { return true }
+  }
+
+  if @kind != :corner { return false }
+  (u, v) = (@first.on(from), @second.on(from))
+  u.cross(v) * @first.on(to).cross(@second.on(to)) < 0
+    and u.cross(v).abs() > flat_sine * u.length() * v.length()
+}
+
+// Returns how stiffly a stretched length resists turning, which its slopes don't show.
+pub fn Term.tension(self, places: [Vec]) -> F64 {
+  length = @first.on(places).length()
+  if @kind == :length and length > @stated { @weight * @weight * (1 - @stated / length) } else { 0 }
+}
+
+fn Arrow.on(self, places: [Vec]) -> Vec { places[@to] - places[@from] }
 
 // Returns the drawn value, and how it grows with each arrow. Without a direction, there's no value.
 fn Term.measure(self, u: Vec, v: Vec) -> (F64, Vec, Vec)? {
