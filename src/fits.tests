@@ -1,0 +1,177 @@
+// Tries the rules on fitting in NOTES.md on generated rooms.
+import math { tau }
+import random { Rng }
+import vectors { vec2 }
+import ./auditor { audit, strain_of }
+import ./compiler { compile }
+import ./drawing { Drawing, Tolerance, draw }
+import ./fitting { fit }
+import ./geometry { distance }
+import ./inputs { with_values }
+import ./listing { read_program, write_program }
+import ./plan { read_plan }
+import ./program { Program }
+import ./report { fit_report, not_fitted }
+import ./rooms { Room, as_measured, convex_room, random_room }
+
+const usual = Tolerance { meters: 0.01, degrees: 0.5 }
+
+fn compiled(lines: [Text]) -> Program { compile(read_plan(lines.join("\n"))) }
+
+fn printed(program: Program, tolerance: Tolerance = usual) -> Text {
+  drawn = draw(program)
+  fitted = fit(program, drawn, tolerance) catch reason { return not_fitted(reason) }
+  fit_report(program, drawn, fitted, tolerance)
+}
+
+fn any_tolerance(edit rng: Rng) -> Tolerance {
+  if rng.chance(0.5) { return usual }
+  Tolerance { meters: 0.001 * 50.0.pow(rng.float()), degrees: 0.05 * 50.0.pow(rng.float()) }
+}
+
+fn generous_plan(edit rng: Rng) -> List<Text> {
+  room = random_room(edit rng)
+  (room.sufficient_plan(edit rng) + room.haphazard_plan(edit rng)).filter(line => line != "")
+}
+
+// Puts one distance off, and labels it `slip`.
+fn slip(edit lines: [Text], meters: F64, edit rng: Rng) {
+  rng.shuffle(edit lines)
+  edit line = lines.first_where(text => text.starts_with("distance")) else panic("there's a start")
+  (subject, some(digits)) = line.cut_last(' ') else panic("a distance has a value")
+  value = digits.to_float() else panic("that's a number")
+  line = "slip: {subject} {value + if rng.chance(0.5) { meters } else { -meters }}"
+}
+
+test "a fit has the run's points and sides, the least strain nearby, and an exact verdict" (
+  seed: u64,
+) {
+  var rng = random.new(seed)
+  var lines = as_measured(generous_plan(edit rng), edit rng)
+  if rng.chance(0.5) { slip(edit lines, rng.float() / 2, edit rng) }
+  (program, tolerance) = (compiled(lines), any_tolerance(edit rng))
+  drawn = draw(program)
+  fitted = fit(program, drawn, tolerance) catch _ { return }
+  places = fitted.sheet.places
+  expect places.keys() == drawn.sheet.places.keys()
+
+  stated: List<Text> = lines.map(line => "{line.trim_prefix("slip: ")}")
+  agrees = stated.count(line => match audit(line, places) {
+    :meters(off_by) => off_by > tolerance.meters + 1e-7
+    :degrees(off_by) => off_by > tolerance.degrees + 1e-7
+    :side(holds) => {
+      expect holds
+      false
+    }
+    :not_drawn => panic("a fit has every point")
+  }) == 0
+
+  expect fitted.is_good(program, tolerance) == agrees
+
+  least = strain_of(stated, places, tolerance.meters, tolerance.degrees) - 1e-9
+  expect least <= strain_of(stated, drawn.sheet.places, tolerance.meters, tolerance.degrees)
+  for point, place in places {
+    first = rng.float()
+    for turn in 0..5 {
+      bearing = tau * (first + F64(turn) / 5)
+      var moved = copy places
+      moved[point] = place + vec2(bearing.cos(), bearing.sin()) * 0.001
+      expect least <= strain_of(stated, moved, tolerance.meters, tolerance.degrees)
+    }
+  }
+}
+
+// Returns every wall and side of a convex room, its diagonals from one corner, and some others.
+fn survey(room: Room, edit rng: Rng) -> List<Text> {
+  var lines = List<Text>()
+  for line in room.complete_plan(meters: 0.001) {
+    is_spare = line.words().list() is ["distance", from, to, _]
+      and from != "0"
+      and to.to_int() != from.to_int().map(index => index + 1)
+    if not is_spare or rng.chance(0.5) { lines.push(line) }
+  }
+
+  lines
+}
+
+test "in an ordinary room, a slip of ten times the tolerance is a suspect or unchecked" (
+  seed: u64,
+) {
+  var rng = random.new(seed)
+  var lines = survey(convex_room(edit rng), edit rng)
+  tolerance = Tolerance { meters: 0.001 + rng.float() * 0.012, degrees: 0.5 }
+  slip(edit lines, 10 * tolerance.meters, edit rng)
+  report = printed(compiled(lines), tolerance)
+  expect report.contains("\n  slip: the others agree") or report.contains("\n  slip: a slip of")
+}
+
+test "in any room that's fitted, such a slip is a suspect or unchecked" (seed: u64) {
+  var rng = random.new(seed)
+  var lines = generous_plan(edit rng)
+  slip(edit lines, 0.02, edit rng)
+  report = printed(compiled(lines), Tolerance { meters: 0.002, degrees: 0.1 })
+  if report.starts_with("Not fitted") { return }
+  expect report.contains("\n  slip: the others agree") or report.contains("\n  slip: a slip of")
+}
+
+test "a fit is the same for a plan in any order, and for its program with inputs in any order" (
+  seed: u64,
+) {
+  var rng = random.new(seed)
+  var lines = as_measured(generous_plan(edit rng), edit rng) + ["base {rng.below(2)} 2"]
+  if rng.chance(0.5) { slip(edit lines, 0.2, edit rng) }
+  program = compiled(lines)
+  rng.shuffle(edit lines)
+  var listed: List<Text> = write_program(compiled(lines)).lines().map(line => "{line}")
+  rng.shuffle(edit listed[2..2 + program.measurements.size])
+  expect printed(read_program(listed.join("\n"))) == printed(program)
+}
+
+// The model below makes no refits. It fits each changed plan afresh, from its own steps, which
+// comes to the same in a room that's well measured.
+
+fn fitted_afresh(program: Program) -> Drawing { fit(program, draw(program), usual) }
+
+fn with_errors(program: Program, name: Text, meters: F64) -> List<Program> {
+  value = program.measurements[name].value() else panic("a survey has only distances")
+  [value + meters, value - meters].map(typed => {
+    program.with_inputs(with_values(program.measurements, [(name, "{typed}")]))
+  })
+}
+
+fn lines_with(words: Str, report: Str) -> List<Text> {
+  report.lines().filter(line => line.contains(words)).map(line => "{line.trim()}")
+}
+
+test "the suspects and the unchecked are those that fresh fits would give" (seed: u64) {
+  var rng = random.new(seed)
+  var lines = as_measured(survey(convex_room(edit rng), edit rng), edit rng)
+  if rng.chance(0.5) { slip(edit lines, 0.1, edit rng) }
+  program = compiled(lines)
+  is_good = fitted_afresh(program).is_good(program, usual)
+  var suspects = List<Text>(), unchecked = List<Text>()
+  for name, measurement in program.measurements {
+    if is_good {
+      if with_errors(program, name, 0.1).any(tried => fitted_afresh(tried).is_good(tried, usual)) {
+        unchecked.push("{name}: a slip of 0.100 m wouldn't show")
+      }
+
+      continue
+    }
+
+    // A measurement without which a point isn't fixed isn't under strain, so it explains nothing.
+    :distance(from, to, _) = measurement else panic("a survey has only distances")
+    others = compiled(lines.filter(line => not line.contains("distance {from} {to} ")))
+    if not others.unfixed.is_empty() { continue }
+    drawing = fitted_afresh(others)
+    if drawing.is_good(others, usual) {
+      length = distance(drawing.sheet.at(from), drawing.sheet.at(to))
+      suspects.push("{name}: the others agree without it, and make it {length.to_fixed(3)} m")
+    }
+  }
+
+  report = printed(program)
+  expect lines_with("others agree", report) == suspects
+  expect lines_with("wouldn't show", report) == unchecked
+  expect report.contains("no one measurement") == (not is_good and suspects.is_empty())
+}
