@@ -931,3 +931,20 @@ test "a fit weighs every kind of measurement by the tolerances that were asked" 
       == CommandResult { exit_code: 0, stdout }
   })
 }
+
+test "a fit gives real numbers, however extreme a tolerance or a value is" with scenarios {
+  options = each(
+    "--tolerance 1e-320",
+    "--tolerance 1e308",
+    "--angle-tolerance 1e-320",
+    "--angle-tolerance 1e308",
+    "--set B-D=1{"0".repeat(149)}",
+    "--set B-D=0.{"0".repeat(148)}1",
+  )
+  with_tool(() => {
+    outcome = run_command("fit - {options}", input: "{room}\nangle D A B 90.1")
+    expect outcome.stderr == "" and outcome.stdout.contains("Points")
+    expect not outcome.stdout.contains("NaN") and not outcome.stdout.contains("inf ")
+    expect outcome.exit_code == if outcome.stdout.contains("DISAGREES") { 1 } else { 0 }
+  })
+}

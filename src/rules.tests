@@ -3,11 +3,12 @@ import random
 import ./blame
 import ./compiler { compile }
 import ./drawing { Drawing, Tolerance, draw }
+import ./fitting { fit }
 import ./inputs { with_values }
 import ./listing { read_program, write_program }
 import ./plan { read_plan }
 import ./program { Program }
-import ./report { report }
+import ./report { fit_report, report }
 import ./rooms { Room, random_room, reversed_side }
 
 const tight = Tolerance { meters: 1e-6, degrees: 1e-5 }
@@ -204,6 +205,16 @@ test "a damaged plan or program is refused, or else gives real numbers" (seed: u
   }
 
   printed = report(program, draw(program), tight)
+  expect not printed.contains("NaN") and not printed.contains("inf ")
+}
+
+test "a damaged program that's fitted gives real numbers" (seed: u64) {
+  var rng = random.new(seed)
+  room = random_room(edit rng)
+  listed = write_program(compiled(room.sufficient_plan(edit rng) + [room.distance(0, 2)]))
+  program = read_program(damaged(listed, edit rng)) catch _ { return }
+  drawn = draw(program)
+  printed = fit_report(program, drawn, fit(program, drawn, tight) catch _ { return }, tight)
   expect not printed.contains("NaN") and not printed.contains("inf ")
 }
 

@@ -26,6 +26,10 @@ expect_exit 0 "$PROGRAM" run sala.steps
 expect_text out 'D      3.288  4.862'
 expect_exit 1 "$PROGRAM" run sala.steps --set diagonal=8.87
 expect_text out 'D: the circle around C and the circle around A fail to meet by 0.216 m'
+expect_exit 0 "$PROGRAM" fit "$example"
+expect_text out "A-P: a slip of 0.100 m wouldn't show"
+expect_exit 1 "$PROGRAM" fit "$example" --set diagonal=6.05
+expect_text out 'diagonal: the others agree without it, and make it 5.870 m'
 
 if [ -c /dev/full ]; then
   code=0
@@ -54,6 +58,32 @@ expect_text out 'P2000  1000.000  1000.000'
 head -n 598 stepped.plan | sed 's/^right-\(angle.*\)/\1 90/' > angled.plan
 expect_exit 0 timeout 5 "$PROGRAM" run angled.plan
 expect_text out 'P200: 0.1° in P0-P1-P2 moves it by 0.246 m'
+
+# Prints a hall with that many corners, which zigzag between its two long walls. There are seven
+# distances for every three corners, each up to 3 mm off.
+hall() {
+  awk -v count="$1" 'function measure(a, b) {
+    meters = sqrt((1.5 * (b - a)) ^ 2 + (3 * ((b - a) % 2)) ^ 2)
+    printf "distance P%d P%d %.3f\n", a, b, meters + 0.003 * sin(++made)
+  }
+  BEGIN {
+    measure(0, 1)
+    for (i = 2; i < count; i++) {
+      measure(i - 2, i)
+      measure(i - 1, i)
+      print "P" i, (i % 2 ? "left" : "right"), "of P" i - 2, "P" i - 1
+    }
+    for (i = 0; made < count * 7 / 3; i += 2) measure(i, i + 3)
+  }'
+}
+
+# A fit of 30 points and 70 measurements should take a second at most. Again the limit leaves room.
+hall 30 > hall.plan
+expect_exit 0 timeout 3 "$PROGRAM" fit hall.plan
+expect_exit 1 timeout 3 "$PROGRAM" fit hall.plan --set P10-P13=5.6
+expect_text out 'P10-P13: the others agree without it'
+hall 200 > hall.plan
+expect_exit 0 timeout 30 "$PROGRAM" fit hall.plan
 
 expect_exit 2 "$PROGRAM" run missing
 expect_text err 'no such file or folder'
