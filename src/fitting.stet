@@ -1,9 +1,11 @@
 // Fits a drawing to all that was measured, used or spare.
 import vectors { vec2 }
+import ./compiler { compile }
 import ./descent { descend }
-import ./drawing { Drawing, Tolerance }
+import ./drawing { Drawing, Tolerance, draw }
 import ./geometry { Vec }
 import ./measurement { Measurements, Point }
+import ./plan { Plan }
 import ./program { Program }
 import ./sheet { Sheet }
 import ./side { Side, is_decisive }
@@ -17,6 +19,15 @@ const flat_margin = 1e-5
 
 // `drawn` is what the program's steps give.
 pub fn fit(program: Program, drawn: Drawing, tolerance: Tolerance) -> Drawing {
+  // Only a whole drawing is fitted. It keeps its points and its sides, and gains no strain.
+  claim if succeeds {
+    drawn.unfixed.is_empty()
+      and drawn.touching.is_empty()
+      and result.unfixed.is_empty()
+      and is_settled(result.sheet, drawn.sheet, program.measurements, tolerance)
+      and keeps_all_sides(result.sheet, program)
+  }
+
   if not drawn.unfixed.is_empty() { fail NoFit.unfixed }
   if drawn.touching.first() is some(point) { fail NoFit.touching(point) }
 
@@ -32,11 +43,15 @@ pub fn refit(
   measurements: Measurements,
   tolerance: Tolerance,
 ) -> Drawing? {
+  claim if result is some(drawing) { keeps_all_sides(drawing.sheet, program) }
+
   sheet = settle(fitted.sheet, measurements, tolerance)
   if broken_side(program, fitted.sheet, sheet) is none { Drawing.of(sheet) } else { none }
 }
 
 fn settle(sheet: Sheet, measurements: Measurements, tolerance: Tolerance) -> Sheet {
+  claim is_settled(result, sheet, measurements, tolerance)
+
   start = sheet.places.values()
   strain = Strain(measurements, tolerance, sheet.places.keys(), start)
   moved = sheet.moved_to(seen_from_start(descend(strain, start)))
@@ -54,6 +69,8 @@ fn seen_from_start(places: [Vec]) -> List<Vec> {
 
 // Returns the first side in the program that was lost in moving from `before` to `after`.
 fn broken_side(program: Program, before: Sheet, after: Sheet) -> Side? {
+  claim if result is none { keeps_all_sides(after, program) }
+
   for step in program.steps {
     for side in step.sides {
       now = margin(side, after)
@@ -66,4 +83,37 @@ fn broken_side(program: Program, before: Sheet, after: Sheet) -> Side? {
 
 fn margin(side: Side, sheet: Sheet) -> F64 {
   side.kind.margin(sheet.at(side.first), sheet.at(side.second), sheet.at(side.third))
+}
+
+spec fn is_settled(
+  after: Sheet,
+  before: Sheet,
+  measurements: Measurements,
+  tolerance: Tolerance,
+) -> Bool {
+  strain = Strain(measurements, tolerance, before.places.keys(), before.places.values())
+  (every point: Point { after.has(point) == before.has(point) })
+    and not strain.total(after.places.values()) > strain.total(before.places.values())
+}
+
+spec fn keeps_all_sides(sheet: Sheet, program: Program) -> Bool {
+  every step in program.steps {
+    every side in step.sides { sheet.keeps_side(side) }
+  }
+}
+
+// No fit of a plan goes against a side that the plan states.
+pub proof fn stated_sides_hold_when_fitted(plan: Plan, tolerance: Tolerance) {
+  claim if compile(plan) returns program
+      and draw(program) returns drawn
+      and fit(program, drawn, tolerance) returns fitted {
+    every side in plan.sides {
+      if side.has_three_points()
+          and drawn.sheet.has(side.first)
+          and drawn.sheet.has(side.second)
+          and drawn.sheet.has(side.third) {
+        fitted.sheet.keeps_side(side)
+      }
+    }
+  }
 }

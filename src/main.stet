@@ -124,6 +124,29 @@ fn run(file: Path?, options: Run) -> Exit {
 }
 
 fn fit(file: Path?, options: Fit) -> Exit {
+  // The drawing that's reported as fitted is the fit of the run's own.
+  claim before report.fit_report(reported, origin, shown, allowed) {
+    last fitting.fit(given, start, weights) returned settled
+      and identical((given, start, weights, settled), (reported, origin, allowed, shown))
+      and identical(origin, drawing.draw(reported))
+  }
+
+  // A fit is good exactly when the drawing that it reported is, by the tolerances that were asked.
+  // That's the fitted drawing if there's one, and otherwise the run's.
+  claim if succeeds and report.fit_report called {
+    last report.fit_report(reported, _, shown, allowed) returned _
+      and report.report never called
+      and is_asked(allowed, options)
+      and (result == :good) == shown.is_good(reported, allowed)
+  }
+
+  claim if succeeds and report.fit_report never called {
+    last report.report(reported, shown, allowed) returned _
+      and identical(shown, drawing.draw(reported))
+      and is_asked(allowed, options)
+      and (result == :good) == shown.is_good(reported, allowed)
+  }
+
   program = load(file, options.set) catch stop {
     // A plan with no distance has no program, and so none of its points is fixed.
     if stop.exit == :flawed { print(report.not_fitted(:unfixed)) }
@@ -139,6 +162,11 @@ fn fit(file: Path?, options: Fit) -> Exit {
 
   print(report.fit_report(program, drawn, fitted, tolerance))
   if fitted.is_good(program, tolerance) { :good } else { :flawed }
+}
+
+spec fn is_asked(tolerance: Tolerance, options: Fit) -> Bool {
+  identical(tolerance.meters, options.tolerance.value)
+    and identical(tolerance.degrees, options.angle_tolerance.value)
 }
 
 fn load(file: Path?, values: [(Text, Text)]) -> Program {

@@ -48,6 +48,8 @@ pub fn Sheet.put(edit self, point: Point, place: Vec) {
 pub fn Sheet.moved_to(self, places: [Vec]) -> Sheet {
   require places.size == @places.size
 
+  claim every point: Point { result.has(point) == @has(point) }
+
   var sheet = Sheet { places: @places, reach: 0 }
   for index, point in @places.keys() { sheet.put(point, places[index]) }
   sheet
