@@ -3,7 +3,7 @@
 ## Open questions
 - **Does rule 8 reach a fit?** It's taken to be about steps, as `fit` fixes no point of its own, and
   has just three reasons to give up. So a fit may move a point to where the lines of its step would
-  cross at less than 0.5°. The lines on moves warn of such a point.
+  cross at less than 0.5°.
 
 ## Rules that must always hold
 1. Each step uses only points that were constructed earlier, and no point is constructed twice.
@@ -77,6 +77,8 @@
   alignment's order, even in a refit without that alignment.
 - A fit that flattens three points onto a line goes against their side. It counts as flat once it's
   within a hundred-thousandth of their size, unless it began about that close.
+- If a refit for `Unchecked` loses a side, it's tried once more, with the slip brought in a little at
+  a time. A thin triangle can fold on the way down, and its measurements would then seem checked.
 - An alignment's order adds nothing to the strain, but still counts toward whether it agrees.
 - If a fit starts with two points of a measurement in one place, so that it has no direction, it adds
   nothing to the strain until they part. It disagrees, as in `run`. If it's a suspect with no drawn

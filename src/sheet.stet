@@ -50,7 +50,7 @@ pub fn Sheet.moved_to(self, places: [Vec]) -> Sheet {
 
   claim every point: Point { result.has(point) == @has(point) }
 
-  var sheet = Sheet { places: @places, reach: 0 }
+  var sheet = Sheet { places: copy @places, reach: 0 }
   for index, point in @places.keys() { sheet.put(point, places[index]) }
   sheet
 }

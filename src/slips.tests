@@ -88,3 +88,11 @@ test "a refit that brings a point much nearer doesn't overshoot its side" {
     "distance A B 5.999; right-angle B A C; angle A B C 86.157; C left of B A",
   ).has("A-B-C: a slip of 5.00° wouldn't show")
 }
+
+test "a thin triangle that could fold on the way doesn't make a measurement seem checked" {
+  plan = "distance A B 1.443; distance A C 0.891; distance C B 0.562; C right of A B; "
+    + "distance C D 2.003; distance D B 1.449; D left of C B; "
+    + "angle B D E 33.671; angle D B E 11.295; E right of B D; "
+    + "angle C E F 26.702; angle E C F 45.149; F left of C E"
+  expect listed("Unchecked", plan).size == 9
+}
