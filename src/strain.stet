@@ -1,6 +1,5 @@
 // A drawing's strain is the sum of the squares of how far its measurements are off, each divided by
 // its tolerance. It's worked out very often, so points go by their positions in a list of places.
-import arrays
 import vectors { vec2 }
 import ./drawing { Tolerance }
 import ./geometry { Vec, rounding }
@@ -109,7 +108,7 @@ pub fn Term.reading(self, places: [Vec]) -> Reading {
 pub fn Term.spans(self, places: [Vec]) -> [(Arrow, F64); 2] {
   least = if @kind == :length { max(@stated, @speck) } else { @speck }
   other = if @kind == :offset { @first } else { @second }
-  arrays.map([@first, other], span => (span, max(span.on(places).length(), least)))
+  [(@first, max(@first.on(places).length(), least)), (other, max(other.on(places).length(), least))]
 }
 
 // Returns whether a move could have passed over a hill in this term. It has one where an arrow has
