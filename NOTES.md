@@ -1,9 +1,7 @@
 # Notes
 
 ## Open questions
-- **Does rule 8 reach a fit?** It's taken to be about steps, as `fit` fixes no point of its own, and
-  has just three reasons to give up. So a fit may move a point to where the lines of its step would
-  cross at less than 0.5°.
+None.
 
 ## Rules that must always hold
 1. Each step uses only points that were constructed earlier, and no point is constructed twice.
@@ -14,11 +12,12 @@
 5. Circles that fail to meet are reported with the measurements responsible.
 6. The order of a plan's lines makes no difference.
 7. A saved program draws and fits as its plan does, and can be run again with other values.
-8. No point is ever fixed by two straight lines that cross at less than 0.5°.
+8. No step ever fixes a point by two straight lines that cross at less than 0.5°. The limit is about
+   steps, so a fit may move a point past it.
 9. `--set` never takes an angle across 180.
-10. A point has a line on how far it moves exactly when some trial moves it by more than 0.1 m. In
-    `run`, that trial, given by `--set` on the saved program, shows the move. In `fit`, a trial is a
-    refit.
+10. Without `--csv`, a point has a line on how far it moves exactly when some trial moves it by more
+    than 0.1 m. In `run`, that trial, given by `--set` on the saved program, shows the move. In
+    `fit`, a trial is a refit.
 11. If the start stands in for the base, a trial that does draw the base counts, and its move is
     measured from the start. `--set` then shows that move only once the `base` line is taken out.
 12. A fitted drawing has just `run`'s points, keeps every stated side, and is never more strained
@@ -26,6 +25,9 @@
 13. `fit` never exits with 0 while a measurement disagrees with the drawing that it prints.
 14. One slip doesn't hide. If all else is exact, a distance that's off by ten times the tolerance is
     a suspect or unchecked in a fitted report, wherever its refit leads back to the true room.
+15. With `--csv`, the coordinates and the exit code are just those that the same command gives without
+    it. Standard output has the line `point,x,y`, a line for each row of the table of points, and
+    nothing else. After bad input, it's empty.
 
 ## Other rules
 - The compiler tries each step on the plan's own values, so that it never picks lines that don't
@@ -87,3 +89,7 @@
   off. The fit then ends where it has all but stopped gaining.
 - If `run` gives its coordinates from the start, so does `fit`, even if the fit parts the ends of the
   base. The start also stands in if the fit brings them together.
+- `--csv` leaves out the checks and the warnings on small errors, but rules 3 and 5 still hold. So the
+  points that aren't fixed go to standard error, with their reasons, as they do for `compile`. So does
+  the line that says that the start stands in for the base.
+- With `--csv`, a plan with no distance gives just the line `point,x,y`, as it isn't bad input.
