@@ -9,7 +9,7 @@ import ./listing
 import ./measurement { Measurements }
 import ./plan { Plan }
 import ./program { Program }
-import ./report
+import ./report { Csv }
 import ./syntax { BadLine }
 
 // Turns the measurements of a floor plan into constructions with lines and circles.
@@ -37,6 +37,7 @@ data Run {
   set: List<(Text, Text)>,                             // give a distance or an angle another value
   tolerance: Allowance = Number { value: 0.01 },       // how far a length may disagree
   angle_tolerance: Allowance = Number { value: 0.5 },  // how far an angle may disagree
+  csv: Bool,                                           // print just the points, as CSV
 }
 
 // A fit divides by its tolerances.
@@ -102,7 +103,7 @@ fn compile(file: Path?) -> Exit {
 
   program = compile_plan(read_plan(text))
   print(listing.write_program(program))
-  for line in report.unfixed_lines(program.unfixed) { io.print_error("riscar: can't fix {line}") }
+  for line in report.cant_fix_lines(program.unfixed) { io.print_error(line) }
   if program.unfixed.is_empty() { :good } else { :flawed }
 }
 
@@ -116,10 +117,20 @@ fn run(file: Path?, options: Run) -> Exit {
       and (result == :good) == shown.is_good(reported, allowed)
   }
 
-  program = load(file, options.set)
+  program = load(file, options.set) catch stop {
+    // A plan with no distance has no program, and so none of its points is fixed.
+    if stop.exit == :flawed and options.csv { print(report.csv_header) }
+    fail stop
+  }
+
   drawn = drawing.draw(program)
   tolerance = Tolerance { meters: options.tolerance.value, degrees: options.angle_tolerance.value }
-  print(report.report(program, drawn, tolerance))
+  if options.csv {
+    print_csv(report.csv(program, drawn))
+  } else {
+    print(report.report(program, drawn, tolerance))
+  }
+
   if drawn.is_good(program, tolerance) { :good } else { :flawed }
 }
 
@@ -221,6 +232,11 @@ fn read_text(file: Path?) -> Text {
   }
 
   bytes.into_text() else fail Stop { exit: :bad_input, message: "the input isn't UTF-8" }
+}
+
+fn print_csv(csv: Csv) {
+  for line in csv.caveats { io.print_error(line) }
+  print(csv.text)
 }
 
 fn print(text: Str) {

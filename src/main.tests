@@ -948,3 +948,114 @@ test "a fit gives real numbers, however extreme a tolerance or a value is" with 
     expect outcome.exit_code == if outcome.stdout.contains("DISAGREES") { 1 } else { 0 }
   })
 }
+
+const hall_plan = """
+  base A B
+  distance A B 4
+  distance A D 3
+  distance B D 5.001
+  D left of A B
+  distance B C' 2.5
+  distance D C' 4.2
+  C' left of D B
+  """
+
+test "--csv prints just the points, by name" with scenarios {
+  stdout = "point,x,y\nA,0.000,0.000\nB,4.000,0.000\nC',4.168,2.494\nD,-0.001,3.000\n"
+  with_tool(() => {
+    write_file("hall.plan", hall_plan)
+    expect run_command("run hall.plan --csv") == CommandResult { exit_code: 0, stdout }
+  })
+}
+
+test "--csv prints the points even if a measurement disagrees, but no checks" with scenarios {
+  stdout = "point,x,y\nA,0.000,0.000\nB,4.507,0.000\nC,5.331,2.621\nD,2.630,4.210\nE,-0.170,2.820\n"
+  with_tool(() => {
+    write_file("quarto.steps", quarto_program)
+    expect run_command("run quarto.steps --csv --set A-C=5.941")
+      == CommandResult { exit_code: 1, stdout }
+  })
+}
+
+test "--csv goes by the base and the tolerance, and prints decimal points" with scenarios {
+  input = """
+    base B C
+    distance A B 3,60
+    distance B C 2,45
+    distance C D 3,62
+    distance D A 2,43
+    right-angle A B C
+    distance A C 4,37
+    distance B D 4,36
+    C left of A B
+    D left of A C
+    """
+  stdout = "point,x,y\nA,0.000,3.600\nB,0.000,0.000\nC,2.450,0.000\nD,2.430,3.620\n"
+  with_tool(() => {
+    expect run_command("run - --csv --tolerance 0,03", input: input)
+      == CommandResult { exit_code: 0, stdout }
+    expect run_command("run - --csv", input: input) == CommandResult { exit_code: 1, stdout }
+  })
+}
+
+test "--csv gives no warning on small errors" with scenarios {
+  input = "distance A B 0.2\nangle B A X 89.5\nangle A B X 89.5\nX left of A B\n"
+  stdout = "point,x,y\nA,0.000,0.000\nB,0.200,0.000\nX,0.100,11.459\n"
+  with_tool(() => {
+    expect run_command("run - --csv", input: input) == CommandResult { exit_code: 0, stdout }
+  })
+}
+
+test "with --csv, a miss and a lost base are reported on standard error" with scenarios {
+  stderr = """
+    The base A C isn't drawn as a line, so the start stands in for it.
+    riscar: can't fix C: the circle around A and the circle around B fail to meet by 1.000 m; responsible: A-C = 8, B-C = 3, A-B = 12
+    riscar: can't fix D: it needs C, which couldn't be fixed
+
+    """
+  with_tool(() => {
+    program = run_command("compile room").stdout.replace("\nend", "\nbase A C\nend")
+    expect run_command("run - --csv --set A-C=8 --set A-B=12", input: program) == CommandResult {
+      exit_code: 1,
+      stdout: "point,x,y\nA,0.000,0.000\nB,12.000,0.000\n",
+      stderr,
+    }
+  })
+}
+
+test "with --csv, a plan with no distance gives just the first line" with scenarios {
+  stderr = "riscar: the plan has no distance to start from, so these aren't fixed: A, B, C\n"
+  with_tool(() => {
+    expect run_command("run - --csv", input: "right-angle A B C")
+      == CommandResult { exit_code: 1, stdout: "point,x,y\n", stderr }
+  })
+}
+
+test "with --csv, bad input gives nothing on standard output" with scenarios {
+  with_tool(() => {
+    write_file("bad.plan", "distance A B 4\ndistance B C three\n")
+    expect run_command("run bad.plan --csv")
+      == refusal("line 2: `three` isn't a number such as 4.20 or 4,20")
+    expect run_command("run x --csv") == refusal("\"x\": no such file or folder")
+    expect run_command("run - --csv", input: "# nothing") == refusal("the plan is empty")
+    expect run_command("run room --csv --set B-A=1")
+      == refusal("--set: no measurement is named `B-A`")
+  })
+}
+
+test "no point can have a name that would need quoting in CSV" with scenarios {
+  name = each("C,1", "C\"")
+  with_tool(() => {
+    input = each(room, run_command("compile room").stdout).replace(" C", " {name}")
+    outcome = run_command("run - --csv", input: input)
+    expect outcome.exit_code == 2 and outcome.stdout == ""
+    expect outcome.stderr.contains("`{name}` isn't a name")
+  })
+}
+
+test "compile doesn't take --csv" with scenarios {
+  with_tool(() => {
+    write_file("hall.plan", hall_plan)
+    expect run_command("compile hall.plan --csv") == refusal("unknown option --csv (see --help)")
+  })
+}

@@ -1,4 +1,4 @@
-// Lays out a drawing for the architect to read.
+// Lays out a drawing for the architect to read, or its points for CAD to import.
 import unicode
 import ./drawing { Drawing, Finding, Tolerance }
 import ./fitting { NoFit }
@@ -50,6 +50,24 @@ pub fn fit_report(program: Program, drawn: Drawing, fitted: Drawing, tolerance: 
   sections.filter(text => not text.is_empty()).join("\n")
 }
 
+// An importer stops at the first line that isn't a point. So `caveats` is kept apart from `text`,
+// with the lines that say which points are missing, and whether the rest are from another base.
+pub data Csv { text: Text, caveats: List<Text> }
+
+pub const csv_header = "point,x,y\n"
+
+pub fn csv(program: Program, drawing: Drawing) -> Csv {
+  csv_of(program, view_of(program, drawing), drawing.unfixed)
+}
+
+// A point's name has no comma, space or double quote, so nothing needs quoting.
+fn csv_of(program: Program, view: View, unfixed: Unfixed) -> Csv {
+  lines = point_rows(view.places).map(row => "{row.join(",")}\n")
+  var caveats = cant_fix_lines(unfixed)
+  if view.base is none { caveats.insert(0, stand_in_line(program)) }
+  Csv { text: csv_header + lines.join(""), caveats }
+}
+
 pub fn not_fitted(reason: NoFit) -> Text {
   cause = match reason {
     :unfixed => "some points aren't fixed"
@@ -81,24 +99,34 @@ fn view_of(program: Program, drawing: Drawing) -> View {
 fn from_start(drawing: Drawing) -> View { View { base: none, places: drawing.sheet.places } }
 
 fn points(program: Program, view: View) -> Text {
-  base = program.base else program.start.wall
-  if view.base is not none { return point_table(base, view.places) }
+  if view.base is some(base) { return point_table(base, view.places) }
+  "{stand_in_line(program)}\n{point_table(program.start.wall, view.places)}"
+}
 
-  "The base {base.from} {base.to} isn't drawn as a line, so the start stands in for it.\n"
-    + point_table(program.start.wall, view.places)
+fn stand_in_line(program: Program) -> Text {
+  base = program.base else program.start.wall
+  "The base {base.from} {base.to} isn't drawn as a line, so the start stands in for it."
 }
 
 fn point_table(base: Wall, places: Map<Point, Vec>) -> Text {
   var rows: List<List<Text>> = [["point", "x", "y"]]
-  for point in places.keys().sorted() {
-    rows.push([point, Unit.meters.digits(places[point].x), Unit.meters.digits(places[point].y)])
-  }
-
+  rows.append(point_rows(places))
   title = "Points, in meters, with {base.from} at the origin and {base.to} on the x axis"
   section(title, table_lines(rows))
 }
 
-pub fn unfixed_lines(unfixed: Unfixed) -> List<Text> {
+fn point_rows(places: Map<Point, Vec>) -> List<List<Text>> {
+  places.keys().sorted().map(point => {
+    [point, Unit.meters.digits(places[point].x), Unit.meters.digits(places[point].y)]
+  })
+}
+
+// These are for standard error.
+pub fn cant_fix_lines(unfixed: Unfixed) -> List<Text> {
+  unfixed_lines(unfixed).map(line => "riscar: can't fix {line}")
+}
+
+fn unfixed_lines(unfixed: Unfixed) -> List<Text> {
   claim every point, reasons in unfixed { result.has("{point}: {reasons[0]}") }
 
   var lines = List<Text>()
