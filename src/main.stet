@@ -47,6 +47,7 @@ data Fit {
   set: List<(Text, Text)>,                           // give a distance or an angle another value
   tolerance: Divisor = Number { value: 0.01 },       // how far a length may disagree
   angle_tolerance: Divisor = Number { value: 0.5 },  // how far an angle may disagree
+  csv: Bool,                                         // print just the points, as CSV
 }
 
 Command is cli.Cli
@@ -159,19 +160,38 @@ fn fit(file: Path?, options: Fit) -> Exit {
   }
 
   program = load(file, options.set) catch stop {
+    if stop.exit != :flawed { fail stop }
+
     // A plan with no distance has no program, and so none of its points is fixed.
-    if stop.exit == :flawed { print(report.not_fitted(:unfixed)) }
+    if options.csv {
+      io.print_error(report.not_fitted(:unfixed))
+      print(report.csv_header)
+    } else {
+      print("{report.not_fitted(:unfixed)}\n")
+    }
+
     fail stop
   }
 
   drawn = drawing.draw(program)
   tolerance = Tolerance { meters: options.tolerance.value, degrees: options.angle_tolerance.value }
   fitted = fitting.fit(program, drawn, tolerance) catch reason {
-    print(report.not_fitted(reason) + report.report(program, drawn, tolerance))
+    if options.csv {
+      io.print_error(report.not_fitted(reason))
+      print_csv(report.csv(program, drawn))
+    } else {
+      print("{report.not_fitted(reason)}\n{report.report(program, drawn, tolerance)}")
+    }
+
     return if drawn.is_good(program, tolerance) { :good } else { :flawed }
   }
 
-  print(report.fit_report(program, drawn, fitted, tolerance))
+  if options.csv {
+    print_csv(report.fit_csv(program, drawn, fitted))
+  } else {
+    print(report.fit_report(program, drawn, fitted, tolerance))
+  }
+
   if fitted.is_good(program, tolerance) { :good } else { :flawed }
 }
 

@@ -529,23 +529,24 @@ test "a distance is tried 0.01 m off, whatever the tolerances" with scenarios {
   })
 }
 
+const quarto_plan = """
+  base A B
+  distance A B 4.507
+  distance B C 2.748
+  distance C D 3.134
+  distance D E 3.183
+  distance E A 2.825
+  distance A C 5.821
+  distance A D 4.964
+  distance B D 4.733
+  distance B E 5.577
+  distance C E 5.505
+  C left of A B
+  D left of A C
+  E left of A D
+  """
+
 test "a fit passes a room whose every measurement is a few millimeters off" with scenarios {
-  input = """
-    base A B
-    distance A B 4.507
-    distance B C 2.748
-    distance C D 3.134
-    distance D E 3.183
-    distance E A 2.825
-    distance A C 5.821
-    distance A D 4.964
-    distance B D 4.733
-    distance B E 5.577
-    distance C E 5.505
-    C left of A B
-    D left of A C
-    E left of A D
-    """
   stdout = """
     Points, in meters, with A at the origin and B on the x axis
       point       x      y
@@ -570,22 +571,23 @@ test "a fit passes a room whose every measurement is a few millimeters off" with
 
     """
   with_tool(() => {
-    expect run_command("fit -", input: input) == CommandResult { exit_code: 0, stdout }
+    expect run_command("fit -", input: quarto_plan) == CommandResult { exit_code: 0, stdout }
   })
 }
 
+const kink_plan = """
+  base A B
+  distance A B 3.00
+  distance B C 2.00
+  angle A B C 179.8
+  C left of A B
+  distance A D 4.00
+  distance B D 2.65
+  D left of A B
+  distance C D 3.40
+  """
+
 test "a fit that goes against a side gives way to the run" with scenarios {
-  input = """
-    base A B
-    distance A B 3.00
-    distance B C 2.00
-    angle A B C 179.8
-    C left of A B
-    distance A D 4.00
-    distance B D 2.65
-    D left of A B
-    distance C D 3.40
-    """
   stdout = """
     Not fitted, as the best fit goes against C left of A B.
     Points, in meters, with A at the origin and B on the x axis
@@ -601,7 +603,7 @@ test "a fit that goes against a side gives way to the run" with scenarios {
 
     """
   with_tool(() => {
-    expect run_command("fit -", input: input) == CommandResult { exit_code: 1, stdout }
+    expect run_command("fit -", input: kink_plan) == CommandResult { exit_code: 1, stdout }
   })
 }
 
@@ -1028,17 +1030,23 @@ test "with --csv, a plan with no distance gives just the first line" with scenar
   with_tool(() => {
     expect run_command("run - --csv", input: "right-angle A B C")
       == CommandResult { exit_code: 1, stdout: "point,x,y\n", stderr }
+    expect run_command("fit - --csv", input: "right-angle A B C") == CommandResult {
+      exit_code: 1,
+      stdout: "point,x,y\n",
+      stderr: "Not fitted, as some points aren't fixed.\n{stderr}",
+    }
   })
 }
 
 test "with --csv, bad input gives nothing on standard output" with scenarios {
+  command = each("run", "fit")
   with_tool(() => {
     write_file("bad.plan", "distance A B 4\ndistance B C three\n")
-    expect run_command("run bad.plan --csv")
+    expect run_command("{command} bad.plan --csv")
       == refusal("line 2: `three` isn't a number such as 4.20 or 4,20")
-    expect run_command("run x --csv") == refusal("\"x\": no such file or folder")
-    expect run_command("run - --csv", input: "# nothing") == refusal("the plan is empty")
-    expect run_command("run room --csv --set B-A=1")
+    expect run_command("{command} x --csv") == refusal("\"x\": no such file or folder")
+    expect run_command("{command} - --csv", input: "# nothing") == refusal("the plan is empty")
+    expect run_command("{command} room --csv --set B-A=1")
       == refusal("--set: no measurement is named `B-A`")
   })
 }
@@ -1057,5 +1065,52 @@ test "compile doesn't take --csv" with scenarios {
   with_tool(() => {
     write_file("hall.plan", hall_plan)
     expect run_command("compile hall.plan --csv") == refusal("unknown option --csv (see --help)")
+  })
+}
+
+test "fit --csv prints the fitted points" with scenarios {
+  stdout = "point,x,y\nA,0.000,0.000\nB,4.504,0.000\nC,5.181,2.662\nD,2.500,4.287\nE,-0.319,2.806\n"
+  with_tool(() => {
+    write_file("quarto.plan", quarto_plan)
+    expect run_command("fit quarto.plan --csv") == CommandResult { exit_code: 0, stdout }
+  })
+}
+
+test "fit --csv prints the points even if a measurement disagrees, but no suspects" with scenarios {
+  stdout = "point,x,y\nA,0.000,0.000\nB,4.534,0.000\nC,5.259,2.676\nD,2.553,4.278\nE,-0.264,2.815\n"
+  with_tool(() => {
+    write_file("quarto.steps", quarto_program)
+    expect run_command("fit --csv quarto.steps --set A-C=5.941")
+      == CommandResult { exit_code: 1, stdout }
+  })
+}
+
+test "with no fit, --csv gives the run's points, and says why on standard error" with scenarios {
+  with_tool(() => {
+    write_file("kink.plan", kink_plan)
+    expect run_command("fit kink.plan --csv") == CommandResult {
+      exit_code: 1,
+      stdout: "point,x,y\nA,0.000,0.000\nB,3.000,0.000\nC,5.000,0.007\nD,2.940,2.712\n",
+      stderr: "Not fitted, as the best fit goes against C left of A B.\n",
+    }
+
+    flat = "distance A B 4\ndistance A M 1.3\ndistance B M 2.7"
+    expect run_command("fit - --csv", input: flat) == CommandResult {
+      exit_code: 0,
+      stdout: "point,x,y\nA,0.000,0.000\nB,4.000,0.000\nM,1.300,0.000\n",
+      stderr: "Not fitted, as the lines or circles of M only touch.\n",
+    }
+  })
+}
+
+test "fit --csv is from the start if the run is, even if it draws the base" with scenarios {
+  twins = "distance A B 4\ndistance A C 5\ndistance B C 3\nC left of A B\n"
+    + "distance A D 5\ndistance B D 3\nD left of A B\nbase C D\ndistance D B 3.01"
+  with_tool(() => {
+    expect run_command("fit - --csv", input: twins) == CommandResult {
+      exit_code: 0,
+      stdout: "point,x,y\nA,0.000,0.000\nB,4.000,0.000\nC,4.000,3.000\nD,3.996,3.005\n",
+      stderr: "The base C D isn't drawn as a line, so the start stands in for it.\n",
+    }
   })
 }

@@ -26,12 +26,7 @@ pub fn report(program: Program, drawing: Drawing, tolerance: Tolerance) -> Text 
 
 // `drawn` is what the program's steps give, and `fitted` is where its points went from there.
 pub fn fit_report(program: Program, drawn: Drawing, fitted: Drawing, tolerance: Tolerance) -> Text {
-  view = if view_of(program, drawn).base is none {
-    from_start(fitted)
-  } else {
-    view_of(program, fitted)
-  }
-
+  view = fitted_view(program, drawn, fitted)
   moves = largest_fitted_moves(program, fitted, tolerance, view.places, view.base)
   names = program.measurements.keys().sorted()
   sections = [
@@ -60,6 +55,10 @@ pub fn csv(program: Program, drawing: Drawing) -> Csv {
   csv_of(program, view_of(program, drawing), drawing.unfixed)
 }
 
+pub fn fit_csv(program: Program, drawn: Drawing, fitted: Drawing) -> Csv {
+  csv_of(program, fitted_view(program, drawn, fitted), fitted.unfixed)
+}
+
 // A point's name has no comma, space or double quote, so nothing needs quoting.
 fn csv_of(program: Program, view: View, unfixed: Unfixed) -> Csv {
   lines = point_rows(view.places).map(row => "{row.join(",")}\n")
@@ -75,7 +74,7 @@ pub fn not_fitted(reason: NoFit) -> Text {
     :against(side) => "the best fit goes against {side.written()}"
   }
 
-  "Not fitted, as {cause}.\n"
+  "Not fitted, as {cause}."
 }
 
 fn section(title: Str, lines: [Text]) -> Text {
@@ -94,6 +93,10 @@ fn view_of(program: Program, drawing: Drawing) -> View {
   base = program.base else program.start.wall
   places = drawing.sheet.coordinates(base) else return from_start(drawing)
   View { base, places }
+}
+
+fn fitted_view(program: Program, drawn: Drawing, fitted: Drawing) -> View {
+  if view_of(program, drawn).base is none { from_start(fitted) } else { view_of(program, fitted) }
 }
 
 fn from_start(drawing: Drawing) -> View { View { base: none, places: drawing.sheet.places } }
