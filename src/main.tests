@@ -1,5 +1,7 @@
 // These tests run the real main on a simulated machine.
+import random { Rng }
 import server/scenarios { CommandResult, run_command, write_file }
+import ./rooms { as_measured, random_room }
 
 const room = """
   distance A B 4
@@ -1111,6 +1113,60 @@ test "fit --csv is from the start if the run is, even if it draws the base" with
       exit_code: 0,
       stdout: "point,x,y\nA,0.000,0.000\nB,4.000,0.000\nC,4.000,3.000\nD,3.996,3.005\n",
       stderr: "The base C D isn't drawn as a line, so the start stands in for it.\n",
+    }
+  })
+}
+
+// Returns a plan that may leave points unfixed, disagree with itself, or have a base that's lost.
+fn any_plan(edit rng: Rng) -> Text {
+  shape = random_room(edit rng)
+  var lines = shape.haphazard_plan(edit rng)
+  if rng.chance(0.7) { lines.append(shape.sufficient_plan(edit rng)) }
+  lines = as_measured(lines, edit rng)
+  if rng.chance(0.7) { lines.push("base {2 + rng.below(2)} {rng.below(2)}") }
+  lines.push("wall: distance 0 1 {shape.length(0, 1)}")
+  lines.join("\n")
+}
+
+// Returns the lines under a report's heading, without their indent.
+fn lines_under(heading: Str, printed: Str) -> List<Text> {
+  var lines = List<Text>(), is_inside = false
+  for line in printed.lines() {
+    if line.strip_prefix("  ") is some(rest) {
+      if is_inside { lines.push(rest) }
+    } else {
+      is_inside = line.starts_with(heading)
+    }
+  }
+
+  lines
+}
+
+test "--csv gives the table and the exit code that the command gives without it" (seed: u64)
+    with scenarios {
+  var rng = random.new(seed)
+  plan = any_plan(edit rng)
+  var options = ""
+  if rng.chance(0.3) { options.add(" --set wall={rng.between(1, 9)},5") }
+  if rng.chance(0.5) { options.add(" --tolerance 0.00{rng.between(1, 9)}") }
+  if rng.chance(0.5) { options.add(" --angle-tolerance 0,0{rng.between(1, 9)}") }
+  is_saved = rng.chance(0.5)
+  with_tool(() => {
+    input = if is_saved { run_command("compile -", input: plan).stdout } else { plan }
+    for command in ["run", "fit"] {
+      full = run_command("{command} -{options}", input: input)
+      rows = lines_under("Points", full.stdout).map(row => "{row.words().list().join(",")}\n")
+      expect rows.size >= 3
+
+      caveats = full.stdout.lines()
+        .filter(line => line.starts_with("Not fitted") or line.starts_with("The base"))
+        .map(line => "{line}\n")
+      unfixed = lines_under("Not fixed", full.stdout).map(line => "riscar: can't fix {line}\n")
+      expect run_command("{command} -{options} --csv", input: input) == CommandResult {
+        exit_code: full.exit_code,
+        stdout: rows.join(""),
+        stderr: full.stderr + caveats.join("") + unfixed.join(""),
+      }
     }
   })
 }
