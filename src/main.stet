@@ -110,12 +110,20 @@ fn compile(file: Path?) -> Exit {
 
 fn run(file: Path?, options: Run) -> Exit {
   // A run is good exactly when the drawing that it reported is, by the tolerances that were asked.
-  claim if succeeds {
+  claim if succeeds and not options.csv {
     last report.report(reported, shown, allowed) returned _
       and identical(shown, drawing.draw(reported))
       and identical(allowed.meters, options.tolerance.value)
       and identical(allowed.degrees, options.angle_tolerance.value)
       and (result == :good) == shown.is_good(reported, allowed)
+  }
+
+  // With --csv, it's the same drawing, and it's judged in the same way.
+  claim if succeeds and options.csv {
+    last report.csv(reported, shown) returned _
+      and identical(shown, drawing.draw(reported))
+      and (result == :good)
+        == shown.is_good(reported, asked(options.tolerance, options.angle_tolerance))
   }
 
   program = load(file, options.set) catch stop {
@@ -152,11 +160,33 @@ fn fit(file: Path?, options: Fit) -> Exit {
       and (result == :good) == shown.is_good(reported, allowed)
   }
 
-  claim if succeeds and report.fit_report never called {
+  claim if succeeds and not options.csv and report.fit_report never called {
     last report.report(reported, shown, allowed) returned _
       and identical(shown, drawing.draw(reported))
       and is_asked(allowed, options)
       and (result == :good) == shown.is_good(reported, allowed)
+  }
+
+  // The same three hold with --csv.
+  claim before report.fit_csv(reported, origin, shown) {
+    last fitting.fit(given, start, weights) returned settled
+      and identical((given, start, settled), (reported, origin, shown))
+      and identical(origin, drawing.draw(reported))
+      and is_asked(weights, options)
+  }
+
+  claim if succeeds and report.fit_csv called {
+    last report.fit_csv(reported, _, shown) returned _
+      and report.csv never called
+      and (result == :good)
+        == shown.is_good(reported, asked(options.tolerance, options.angle_tolerance))
+  }
+
+  claim if succeeds and options.csv and report.fit_csv never called {
+    last report.csv(reported, shown) returned _
+      and identical(shown, drawing.draw(reported))
+      and (result == :good)
+        == shown.is_good(reported, asked(options.tolerance, options.angle_tolerance))
   }
 
   program = load(file, options.set) catch stop {
@@ -193,6 +223,10 @@ fn fit(file: Path?, options: Fit) -> Exit {
   }
 
   if fitted.is_good(program, tolerance) { :good } else { :flawed }
+}
+
+spec fn asked(meters: Number, degrees: Number) -> Tolerance {
+  Tolerance { meters: meters.value, degrees: degrees.value }
 }
 
 spec fn is_asked(tolerance: Tolerance, options: Fit) -> Bool {
