@@ -30,11 +30,15 @@ expect_exit 0 "$PROGRAM" fit "$example"
 expect_text out "A-P: a slip of 0.100 m wouldn't show"
 expect_exit 1 "$PROGRAM" fit "$example" --set diagonal=6.05
 expect_text out 'diagonal: the others agree without it, and make it 5.870 m'
+expect_exit 0 "$PROGRAM" fit "$example" --csv
+expect_text out 'C,5.206,3.100'
 
 if [ -c /dev/full ]; then
-  code=0
-  "$PROGRAM" run sala.steps > /dev/full 2> err || code=$?
-  [ "$code" = 3 ] || { echo "expected exit code 3 for lost output, but got $code"; exit 1; }
+  for command in run 'run --csv' 'fit --csv'; do
+    code=0
+    "$PROGRAM" $command sala.steps > /dev/full 2> err || code=$?
+    [ "$code" = 3 ] || { echo "$command: expected exit code 3 for lost output, but got $code"; exit 1; }
+  done
 fi
 
 # A stepped wall with 2,000 corners, each of which depends on all those before it.
@@ -52,6 +56,8 @@ expect_exit 0 "$PROGRAM" compile stepped.plan
 mv out stepped.steps
 expect_exit 0 "$PROGRAM" run stepped.steps
 expect_text out 'P2000  1000.000  1000.000'
+expect_exit 0 "$PROGRAM" run stepped.steps --csv
+expect_text out 'P2000,1000.000,1000.000'
 
 # Its first 200 corners, with angles that can be off. This should take a second at most, and the
 # limit leaves room for a slow machine.
@@ -84,6 +90,11 @@ expect_exit 1 timeout 3 "$PROGRAM" fit hall.plan --set P10-P13=5.6
 expect_text out 'P10-P13: the others agree without it'
 hall 200 > hall.plan
 expect_exit 0 timeout 30 "$PROGRAM" fit hall.plan
+
+# --csv makes no refits, so this should take under a second. The report would take half a minute.
+hall 1000 > hall.plan
+expect_exit 0 timeout 10 "$PROGRAM" fit hall.plan --csv
+expect_text out 'P999,'
 
 expect_exit 2 "$PROGRAM" run missing
 expect_text err 'no such file or folder'
