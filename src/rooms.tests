@@ -12,6 +12,13 @@ pub fn random_room(edit rng: Rng) -> Room {
   Room { corners: corners.keys() }
 }
 
+// Returns a room in centimeters, whose corners are a little off the grid. So many of them are
+// nearly in line, or nearly square.
+pub fn crooked_room(edit rng: Rng) -> Room {
+  corners = random_room(edit rng).corners
+  Room { corners: corners.map(((x, y)) => (100 * x + rng.below(4), 100 * y + rng.below(4))) }
+}
+
 fn Room.arrow(self, from: Int, to: Int) -> (Int, Int) {
   (@corners[to].0 - @corners[from].0, @corners[to].1 - @corners[from].1)
 }

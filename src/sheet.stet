@@ -88,6 +88,19 @@ pub fn Sheet.locate(self, step: Step, measurements: Measurements) -> Crossing {
     geometry.angle_between_lines(heading, other_heading) >= 0.5 - 1e-10
   }
 
+  // A crossing is passed over only for a side that's plainly broken there, or that the step trusts.
+  claim if @shape(step.first, measurements) returns one
+      and @shape(step.second, measurements) returns other
+      and geometry.crossings(one, other) returns places
+      and succeeds {
+    every place in places {
+      identical(place, result.place) or @is_own_point(step, place) or any side in step.sides {
+        not @holds(side, step.point, place)
+          and (not @is_narrow(side, step.point, place) or step.trusts(side, measurements))
+      }
+    }
+  }
+
   // Where the step's own curves meet, the place is the only crossing that fits.
   claim if @shape(step.first, measurements) returns one
       and @shape(step.second, measurements) returns other
@@ -160,7 +173,19 @@ pub spec fn Sheet.keeps_side(self, side: Side) -> Bool {
 
 // Returns how plainly a side would hold if `point` were put at `place`.
 pub fn Sheet.margin(self, side: Side, point: Point, place: Vec) -> F64 {
-  side.kind.margin(
+  (first, second, third) = @places_of(side, point, place)
+  side.kind.margin(first, second, third)
+}
+
+// Returns whether a side would be narrow if `point` were put at `place`.
+fn Sheet.is_narrow(self, side: Side, point: Point, place: Vec) -> Bool {
+  (first, second, third) = @places_of(side, point, place)
+  side.kind.is_narrow(first, second, third)
+    and not (@coincide(first, second) or @coincide(second, third) or @coincide(third, first))
+}
+
+fn Sheet.places_of(self, side: Side, point: Point, place: Vec) -> (Vec, Vec, Vec) {
+  (
     if side.first == point { place } else { @at(side.first) },
     if side.second == point { place } else { @at(side.second) },
     if side.third == point { place } else { @at(side.third) },

@@ -1,6 +1,6 @@
 // A side says roughly how three points lie. It has no value, and chooses between crossings.
-import ./geometry { Vec, distance, rounding }
-import ./measurement { Point }
+import ./geometry { Vec, angle_between, distance, rounding }
+import ./measurement { Measurement, Point }
 
 pub type Kind =
   | left  // Looking from the second point to the third, the first is on the left.
@@ -28,6 +28,16 @@ pub spec fn Side.mentions(self, point: Point) -> Bool {
 // The reader refuses any other side.
 pub spec fn Side.has_three_points(self) -> Bool {
   @first != @second and @second != @third and @third != @first
+}
+
+// Returns whether this is a `left` or a `right` about these three points, in any order.
+pub fn Side.is_bend_of(self, a: Point, b: Point, c: Point) -> Bool {
+  @puts_left(a, b, c) is not none
+}
+
+// Returns whether this side says which way a measurement opens, as it can for an `angle`.
+pub fn Side.opens(self, measurement: Measurement) -> Bool {
+  measurement is :angle(from, corner, to, _) and @is_bend_of(from, corner, to)
 }
 
 // Returns whether this side puts `point` on the left of the line from `from` to `to`, or none if it
@@ -70,3 +80,24 @@ pub fn Kind.margin(self, first: Vec, second: Vec, third: Vec) -> F64 {
 
 // A point that's on a line, give or take rounding, is on neither side of it.
 pub fn is_decisive(margin: F64) -> Bool { margin > rounding }
+
+const narrow_degrees = 1.0
+
+// Returns whether three different places come so near to lying the opposite way that small errors
+// could decide which way they do lie.
+pub fn Kind.is_narrow(self, first: Vec, second: Vec, third: Vec) -> Bool {
+  match self {
+    :left | :right => {
+      is_nearly_straight(first, second, third)
+        or is_nearly_straight(second, third, first)
+        or is_nearly_straight(third, first, second)
+    }
+    :acute | :obtuse => {
+      (angle_between(first - second, third - second) - 90).abs() <= narrow_degrees + rounding
+    }
+  }
+}
+
+fn is_nearly_straight(from: Vec, corner: Vec, to: Vec) -> Bool {
+  angle_between(from - corner, to - corner) > 180 - narrow_degrees + rounding
+}

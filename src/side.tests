@@ -14,5 +14,21 @@ expect kinds_at(1, 1e-6) == [:left, :acute]
 expect kinds_at(-1e-6, 1) == [:left, :obtuse]
 expect Kind.all.map(kind => kind.opposite()) == [:right, :left, :obtuse, :acute]
 
+// Lists the kinds that are narrow for a corner of that many degrees, at the second point or
+// another.
+fn narrow_at(degrees: F64, shift: Int = 0) -> List<Kind> {
+  radians = degrees.to_radians()
+  places = [vec2(radians.cos(), radians.sin()) * 3.0, vec2(0.0, 0.0), vec2(4.0, 0.0)]
+  Kind.all.filter(kind => {
+    kind.is_narrow(places[shift], places[(shift + 1) % 3], places[(shift + 2) % 3])
+  })
+}
+
+expect narrow_at(each(179.001, 180.0, 180.999), each(0..3)) == [:left, :right]
+expect narrow_at(each(179.0, 181.0), each(0..3)) == []
+expect narrow_at(each(89.0, 90.0, 91.0, -91.0)) == [:acute, :obtuse]
+expect narrow_at(each(88.999, 91.001)) == []
+expect narrow_at(90, each(1, 2)) == []
+
 expect Side { kind: :left, first: "C", second: "A", third: "B" }.written() == "C left of A B"
 expect Side { kind: :acute, first: "A", second: "B", third: "C" }.written() == "acute A B C"

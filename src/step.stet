@@ -1,5 +1,5 @@
 // One step of a construction. It refers to points and measurements by name, and holds no numbers.
-import ./measurement { Measurement, Point, Wall }
+import ./measurement { Measurement, Measurements, Point, Wall }
 import ./side { Side }
 
 // How a measurement turns one direction into another.
@@ -69,6 +69,16 @@ pub fn Step.measurements(self) -> List<Text> {
   claim every name: Text { result.has(name) == @uses_measurement(name) }
 
   @first.measurements() + @second.measurements()
+}
+
+// Returns whether a side chooses between this step's crossings, however narrow it is. It does if it
+// says which way the step itself bends: from the centers of its two circles, or by an angle.
+pub fn Step.trusts(self, side: Side, measurements: Measurements) -> Bool {
+  if @first is :circle(one, _) and @second is :circle(other, _) {
+    return side.is_bend_of(@point, one, other)
+  }
+
+  @measurements().any(name => side.opens(measurements[name]))
 }
 
 // The claims use the terms below, which are kept apart from the lists that the code builds.
