@@ -8,6 +8,7 @@ None.
 2. Every measurement is either used or listed as a check. None is dropped, and none is both.
 3. A point is never guessed. It gets coordinates only if exactly one crossing fits the stated
    sides, and every point without coordinates is named. No drawing goes against a stated side.
+   Apart from the two kinds in README.md, a narrow side never decides which crossing a point gets.
 4. A drawing is never passed as good while it disagrees with a measurement.
 5. Circles that fail to meet are reported with the measurements responsible.
 6. The order of a plan's lines makes no difference.
@@ -62,7 +63,9 @@ None.
   that fails to meet is left out only if all that it would blame has been blamed for another miss.
   Lines that are parallel, and those within 0.5° of it, are one kind.
 - A suggested side is about the points that its step is drawn from, if those will do, and otherwise
-  about any that are fixed.
+  about any that are fixed. Neither it nor its opposite is too narrow to choose.
+- Exactly 179° isn't narrow, and exactly 89° or 91° is. A crossing that's exactly on a side's line
+  goes against it narrowly. Only a `circle around` a point has a center that a side can be about.
 - An alignment is off by the most that a point strays from the line between its ends, or falls
   behind a point that should come before it. The tolerance in meters applies to both.
 - A measurement whose points aren't all fixed is listed as a check that couldn't be made.

@@ -106,7 +106,7 @@ fn Obstacles.consider(
   attempt: Attempt,
   preface: Str = "",
 ) {
-  kind = complaint(trouble, step, attempt.sheet)
+  kind = complaint(trouble, step, attempt)
   is_news = if kind == :fail_to_meet {
     @blame(blame.suspects(attempt.program, step, step.drawn_from(), plan.sides))
   } else {
@@ -159,13 +159,14 @@ type Complaint =
   | wrong_side
   | says_too_little
 
-fn complaint(trouble: Trouble, step: Step, sheet: Sheet) -> Complaint {
+fn complaint(trouble: Trouble, step: Step, attempt: Attempt) -> Complaint {
   match trouble {
     :miss(:apart(_) | :nested(_)) => :fail_to_meet
     :miss(:parallel | :nearly_parallel) => :parallel
     :miss(:out_of_range) => :out_of_range
     :ambiguous(one, other) => {
-      if explain.telling_side(step, one, other, sheet) is none {
+      if explain.telling_side(step, one, other, attempt.sheet, attempt.program.measurements)
+          is none {
         :no_side_helps
       } else {
         :needs_side

@@ -21,7 +21,7 @@ pub fn trouble_with(
     :miss(miss) => "{curves} {describe_miss(miss)}; {suspects}"
     :ambiguous(one, other) => {
       "{curves} cross in two places, {gap(distance(one, other))} apart; "
-        + advice(step, one, other, sheet)
+        + advice(step, one, other, sheet, program.measurements)
     }
     :wrong_side(broken) => {
       "{curves} don't cross anywhere that fits {broken.map(quoted).join(" and ")}; {suspects}"
@@ -67,18 +67,24 @@ fn describe_suspects(suspects: Suspects, measurements: Measurements) -> Text {
   "responsible: {(entries + suspects.sides.map(quoted)).join(", ")}"
 }
 
-fn advice(step: Step, one: Vec, other: Vec, sheet: Sheet) -> Text {
-  side = telling_side(step, one, other, sheet) else {
+fn advice(step: Step, one: Vec, other: Vec, sheet: Sheet, measurements: Measurements) -> Text {
+  side = telling_side(step, one, other, sheet, measurements) else {
     drawn = sheet.places.keys().sorted().join(", ")
     return "no side about {drawn} tells them apart, so it needs another measurement"
   }
 
-  "state {quoted(side)} or {quoted(Side { ..side, kind: side.kind.opposite() })}"
+  "state {quoted(side)} or {quoted(side.reversed())}"
 }
 
 // Returns the side that tells two crossings apart most plainly. It's about the points that the step
 // was drawn from if those will do, and takes in the others one by one if they won't.
-pub fn telling_side(step: Step, one: Vec, other: Vec, sheet: Sheet) -> Side? {
+pub fn telling_side(
+  step: Step,
+  one: Vec,
+  other: Vec,
+  sheet: Sheet,
+  measurements: Measurements,
+) -> Side? {
   point = step.point
   own = Set.of(step.drawn_from()).keys().sorted()
   landmarks = own + sheet.places.keys().filter(drawn => not own.has(drawn))
@@ -92,7 +98,14 @@ pub fn telling_side(step: Step, one: Vec, other: Vec, sheet: Sheet) -> Side? {
         Side { kind: :acute, first: point, second: from, third: to },
         Side { kind: :acute, first: from, second: to, third: point },
       ] {
-        if is_decisive(contrast(side, point, one, other, sheet)) { choices.push(side) }
+        if not is_decisive(contrast(side, point, one, other, sheet)) { continue }
+
+        // Either it or its opposite may be stated, and each has to rule out a crossing.
+        would_choose = [side, side.reversed()].all(stated => {
+          [one, other].any(place => sheet.rules_out(stated, step, place, measurements))
+        })
+
+        if would_choose { choices.push(side) }
       }
     }
   }

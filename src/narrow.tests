@@ -13,6 +13,7 @@ import ./sheet { Sheet }
 import ./side { Side }
 import ./step { Step }
 import ./survey { Survey }
+import ./listing { read_program, write_program }
 import ./measurement { Wall }
 
 test "errors of 3 mm never send a point to its other crossing" (seed: u64) {
@@ -92,7 +93,7 @@ test "a true side chooses exactly when it rules out the other crossing, and so d
   last = room.corners.size - 1
   plan = read_plan((room.sufficient_plan(edit rng) + room.haphazard_plan(edit rng)).join("\n"))
   (sheet, survey) = (all_but_last(room, plan), Survey(plan))
-  truth = vec2(F64(room.corners[last].0), F64(room.corners[last].1))
+  truth = room.places()["{last}"]
   var true_sides = List<Text>()
   for a in 0..last {
     for b in 0..a {
@@ -119,9 +120,34 @@ test "a true side chooses exactly when it rules out the other crossing, and so d
       }
     }
 
-    suggested = telling_side(step, one, other, sheet) else continue
-    for side in [suggested, Side { ..suggested, kind: suggested.kind.opposite() }] {
+    suggested = telling_side(step, one, other, sheet, plan.measurements) else continue
+    for side in [suggested, suggested.reversed()] {
       expect rules_out(side, one, step, sheet, plan) != rules_out(side, other, step, sheet, plan)
     }
   }
+}
+
+// Says why a point isn't fixed, if it isn't. A plan's lines are separated by semicolons.
+fn obstacle(point: Text, lines: Str) -> Text? {
+  reasons = try compile(read_plan(lines.replace(";", "\n"))).unfixed.get(point)
+  reasons[0]
+}
+
+test "a side about the three points of an angle chooses, but only for a step that uses the angle" {
+  wall = "distance A B 4; C left of A B"
+  expect obstacle("C", "{wall}; distance B C 3; angle A B C 179.9") is none
+  expect obstacle("C", "{wall}; distance A C 3; angle A C B 179.9") is none
+
+  // The line is 0.1 degrees off A B here too, but it takes its direction from B D.
+  corner = "distance B D 2; right-angle A B D; D left of A B; angle D B C 89.9; C right of B D"
+  saved = write_program(compile(read_plan("{wall}; {corner}; distance B C 3".replace(";", "\n"))))
+  loose = read_program(saved.replace("  where C right of B D\n", ""))
+  expect draw(loose).unfixed["C"][0].contains("cross in two places")
+}
+
+test "a crossing that's exactly on a side's line isn't ruled out, unless it's at one of its points" {
+  room = "distance A B 6; right-angle B A E; distance A E 4; E left of A B; C left of A B; "
+    + "right-angle A E D; distance E D 6; D right of A E"
+  expect obstacle("C", "{room}; distance C E 5; distance C D 5")?.contains("two places") == true
+  expect obstacle("C", "{room}; distance C E 4; distance C D {52.0.sqrt()}") is none
 }

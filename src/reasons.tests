@@ -1,7 +1,6 @@
 // Spoils plans that were sound, and asks whether the reasons that are given lead to the mistake.
 import random { Rng }
-import vectors { vec2 }
-import ./auditor { Places, audit }
+import ./auditor { audit }
 import ./compiler { compile }
 import ./drawing { draw }
 import ./plan { read_plan }
@@ -158,8 +157,7 @@ test "three distances that can't make a triangle are blamed, in any part of a pl
 test "if only sides are missing, the true ones among the suggestions finish the room" (seed: u64) {
   var rng = random.new(seed)
   room = random_room(edit rng)
-  var lines = List<Text>(), places = Places()
-  for index, (x, y) in room.corners { places["{index}"] = vec2(F64(x), F64(y)) }
+  var lines = List<Text>()
   for index, line in room.sufficient_plan(edit rng) {
     if not line.is_empty() and reversed_side(line) is none { lines.push("m{index}: {line}") }
   }
@@ -171,7 +169,7 @@ test "if only sides are missing, the true ones among the suggestions finish the 
     side = texts
       .filter_map(text => "{try text.cut_text("; state ").1}")
       .flat_map(advice => advice.split_text(" or ").map(quoted => "{quoted.trim_chars("`")}"))
-      .first_where(suggested => audit(suggested, places) is :side(true))
+      .first_where(suggested => audit(suggested, room.places()) is :side(true))
     new_side = side else panic("no true side is suggested: {texts}")
     expect not lines.has(new_side)
     lines.push(new_side)

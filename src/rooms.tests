@@ -1,6 +1,8 @@
 // Rooms whose corners are known, and plans that are measured from them with whole-number
 // arithmetic, which shares nothing with the code under test.
 import random { Rng }
+import vectors { vec2 }
+import ./auditor { Places }
 
 // The grid is small, so that many corners are in line, square or parallel by chance.
 pub data Room { corners: List<(Int, Int)> }
@@ -17,6 +19,12 @@ pub fn random_room(edit rng: Rng) -> Room {
 pub fn crooked_room(edit rng: Rng) -> Room {
   corners = random_room(edit rng).corners
   Room { corners: corners.map(((x, y)) => (100 * x + rng.below(4), 100 * y + rng.below(4))) }
+}
+
+pub fn Room.places(self) -> Places {
+  var places = Places()
+  for index, (x, y) in @corners { places["{index}"] = vec2(F64(x), F64(y)) }
+  places
 }
 
 fn Room.arrow(self, from: Int, to: Int) -> (Int, Int) {

@@ -1,5 +1,6 @@
 // Tries the rules in NOTES.md on generated rooms.
 import random
+import ./auditor { audit }
 import ./blame
 import ./compiler { compile }
 import ./drawing { Drawing, Tolerance, draw }
@@ -101,9 +102,22 @@ test "a spare distance that's wrong is never passed" (seed: u64) {
   expect not draw(program).is_good(program, Tolerance { meters: 0.01, degrees: 0.5 })
 }
 
-test "either of the sides that are suggested fixes its point" (seed: u64) {
+test "either of the sides that are suggested fixes its point, unless a stated one forbids it" (
+  seed: u64,
+) {
   var rng = random.new(seed)
-  lines = random_room(edit rng).haphazard_plan(edit rng)
+  room = random_room(edit rng)
+  expect_suggestions_help(room, room.haphazard_plan(edit rng))
+}
+
+test "a suggested side doesn't override a narrow one" {
+  // The other crossing of the last corner is on the line from 0 to 1.
+  room = Room { corners: [(0, 0), (6, 0), (0, 4), (6, 4), (3, 8)] }
+  last = [room.distance(2, 4), room.distance(3, 4), room.side(4, 0, 1)]
+  expect_suggestions_help(room, Room { corners: room.corners[..4] }.complete_plan() + last)
+}
+
+fn expect_suggestions_help(room: Room, lines: [Text]) {
   for point, reasons in compiled(lines).unfixed {
     reason = reasons.first_where(text => text.contains("two places")) else continue
     if reason.ends_with("so it needs another measurement") { continue }
@@ -116,7 +130,15 @@ test "either of the sides that are suggested fixes its point" (seed: u64) {
       continue
     }
 
-    expect mended.fixes(point)
+    // The false crossing may go against a narrow side, and no drawing does that.
+    if not mended.fixes(point) {
+      expect audit(side, room.places()) is :side(false)
+      expect mended.unfixed[point].any(text => {
+        broken = text.cut_text("don't cross anywhere that fits ").1?.cut(';').0 else return false
+        broken.contains("`{side}`") and broken.contains("` and `")
+      })
+    }
+
     return
   }
 }

@@ -88,29 +88,16 @@ pub fn Sheet.locate(self, step: Step, measurements: Measurements) -> Crossing {
     geometry.angle_between_lines(heading, other_heading) >= 0.5 - 1e-10
   }
 
-  // A crossing is passed over only for a side that's plainly broken there, or that the step trusts.
-  claim if @shape(step.first, measurements) returns one
-      and @shape(step.second, measurements) returns other
-      and geometry.crossings(one, other) returns places
-      and succeeds {
-    every place in places {
-      identical(place, result.place) or @is_own_point(step, place) or any side in step.sides {
-        not @holds(side, step.point, place)
-          and (not @is_narrow(side, step.point, place) or step.trusts(side, measurements))
-      }
-    }
-  }
-
-  // Where the step's own curves meet, the place is the only crossing that fits.
+  // Where the step's own curves meet, the place is a crossing that fits, and any other is excluded.
   claim if @shape(step.first, measurements) returns one
       and @shape(step.second, measurements) returns other
       and geometry.crossings(one, other) returns places {
-    if places.count(place => @fits(step, place)) == 1 {
-      succeeds
-        and @fits(step, result.place)
-        and any place in places { identical(place, result.place) }
+    if succeeds {
+      any index, place in places {
+        identical(place, result.place) and @is_only_fit(step, places, index, measurements)
+      }
     } else {
-      fails
+      every index in 0..places.size { not @is_only_fit(step, places, index, measurements) }
     }
   } else {
     fails
@@ -118,22 +105,67 @@ pub fn Sheet.locate(self, step: Step, measurements: Measurements) -> Crossing {
 
   (first, second) = (@shape(step.first, measurements), @shape(step.second, measurements))
   crossings = geometry.crossings(first, second) catch miss { fail Trouble.miss(miss) }
-  place = @choose(step, crossings)
+  place = @choose(step, crossings, measurements)
   is_touch = crossings.size == 1 and (first is :circle(_, _) or second is :circle(_, _))
   Crossing { place, angle: geometry.crossing_angle(first, second, place), is_touch }
 }
 
-fn Sheet.choose(self, step: Step, crossings: [Vec]) -> Vec {
-  // A place is given exactly when one crossing fits, and it's that crossing.
-  claim succeeds == (crossings.count(place => @fits(step, place)) == 1)
+fn Sheet.choose(self, step: Step, crossings: [Vec], measurements: Measurements) -> Vec {
+  // A place is given exactly when a crossing fits and any other is excluded, and it's that one.
+  claim succeeds
+    == any index in 0..crossings.size { @is_only_fit(step, crossings, index, measurements) }
   claim if succeeds {
-    @fits(step, result) and any place in crossings { identical(place, result) }
+    any index, place in crossings {
+      identical(place, result) and @is_only_fit(step, crossings, index, measurements)
+    }
   }
 
-  fitting = crossings.filter(place => @fits(step, place))
-  if fitting.size == 0 { fail @why_none_fits(step, crossings) }
-  if fitting.size > 1 { fail Trouble.ambiguous(fitting[0], fitting[1]) }
-  fitting[0]
+  chosen =
+    crossings.find_where(place => @fits(step, place)) else fail @why_none_fits(step, crossings)
+  for index, place in crossings {
+    if index != chosen and @is_possible(step, place, measurements) {
+      fail Trouble.ambiguous(crossings[chosen], place)
+    }
+  }
+
+  crossings[chosen]
+}
+
+spec fn Sheet.is_only_fit(
+  self,
+  step: Step,
+  crossings: [Vec],
+  chosen: Int,
+  measurements: Measurements,
+) -> Bool {
+  @fits(step, crossings[chosen]) and every index, other in crossings {
+    index == chosen or @is_excluded(step, other, measurements)
+  }
+}
+
+// A crossing is passed over only for a side that's plainly broken there, or that the step trusts.
+spec fn Sheet.is_excluded(self, step: Step, place: Vec, measurements: Measurements) -> Bool {
+  @is_own_point(step, place) or any side in step.sides {
+    not @holds(side, step.point, place)
+      and (step.trusts(side, measurements) or not @is_narrow(side, step.point, place))
+  }
+}
+
+// A crossing may be the true one even if it goes against a side, so long as errors could be why.
+fn Sheet.is_possible(self, step: Step, place: Vec, measurements: Measurements) -> Bool {
+  not @is_own_point(step, place)
+    and not step.sides.any(side => @rules_out(side, step, place, measurements))
+}
+
+pub fn Sheet.rules_out(
+  self,
+  side: Side,
+  step: Step,
+  place: Vec,
+  measurements: Measurements,
+) -> Bool {
+  not @holds(side, step.point, place)
+    and (step.trusts(side, measurements) or not @is_narrow(side, step.point, place))
 }
 
 fn Sheet.fits(self, step: Step, place: Vec) -> Bool {

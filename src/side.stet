@@ -21,6 +21,8 @@ pub data Side { kind: Kind, first: Point, second: Point, third: Point }
 
 pub fn Side.points(self) -> List<Point> { [@first, @second, @third] }
 
+pub fn Side.reversed(self) -> Side { Side { ..self, kind: @kind.opposite() } }
+
 pub spec fn Side.mentions(self, point: Point) -> Bool {
   point == @first or point == @second or point == @third
 }
@@ -99,5 +101,6 @@ pub fn Kind.is_narrow(self, first: Vec, second: Vec, third: Vec) -> Bool {
 }
 
 fn is_nearly_straight(from: Vec, corner: Vec, to: Vec) -> Bool {
-  angle_between(from - corner, to - corner) > 180 - narrow_degrees + rounding
+  (u, v) = (from - corner, to - corner)
+  u.dot(v) < 0 and angle_between(u, v) > 180 - narrow_degrees + rounding
 }
