@@ -1315,3 +1315,42 @@ test "a side chooses if it's just short of narrow, or is about a point's centers
     expect run_command("run - --csv", input: input) == CommandResult { exit_code: 0, stdout }
   })
 }
+
+test "a right angle that nothing checks is listed as unchecked" with scenarios {
+  input = """
+    distance A B 5
+    distance B C 4
+    distance C D 5
+    distance D A 4
+    parallel A B D C
+    parallel A D B C
+    right-angle D A B
+    C left of A B
+    D left of A B
+    """
+  stdout = """
+    Points, in meters, with A at the origin and B on the x axis
+      point      x      y
+      A      0.000  0.000
+      B      5.000  0.000
+      C      5.000  4.000
+      D      0.000  4.000
+
+    Measurements, allowing 0.01 m and 0.5°
+      measurement         stated    drawn   off by
+      A-B                5.000 m  5.000 m  0.000 m  ok
+      B-C                4.000 m  4.000 m  0.000 m  ok
+      C-D                5.000 m  5.000 m  0.000 m  ok
+      D-A                4.000 m  4.000 m  0.000 m  ok
+      parallel-A-B-D-C     0.00°    0.00°    0.00°  ok
+      parallel-A-D-B-C     0.00°    0.00°    0.00°  ok
+      right-angle-D-A-B   90.00°   90.00°    0.00°  ok
+
+    Unchecked
+      right-angle-D-A-B: a slip of 5.00° wouldn't show
+
+    """
+  with_tool(() => {
+    expect run_command("fit -", input: input) == CommandResult { exit_code: 0, stdout }
+  })
+}
