@@ -5,14 +5,15 @@ import vectors { vec2 }
 import ./auditor { audit, strain_of }
 import ./compiler { compile }
 import ./drawing { Drawing, Tolerance, draw }
-import ./fitting { fit }
+import ./fitting { fit, refit }
 import ./geometry { distance }
 import ./inputs { with_values }
 import ./listing { read_program, write_program }
 import ./plan { read_plan }
 import ./program { Program }
 import ./report { fit_report, not_fitted }
-import ./rooms { Room, as_measured, convex_room, random_room }
+import ./rooms { Room, as_measured, convex_room, random_room, whole }
+import ./slips { unchecked }
 
 const usual = Tolerance { meters: 0.01, degrees: 0.5 }
 
@@ -112,6 +113,53 @@ test "in any room that's fitted, such a slip is a suspect or unchecked" (seed: u
   report = printed(compiled(lines), Tolerance { meters: 0.002, degrees: 0.1 })
   if report.starts_with("Not fitted") { return }
   expect report.contains("\n  slip: the others agree") or report.contains("\n  slip: a slip of")
+}
+
+// Each measurement that has no value is stated of a room in which it's out by a few degrees.
+test "a corner or a pair of walls that's out by ten times the tolerance doesn't hide" (seed: u64) {
+  var rng = random.new(seed)
+  (line, bearing) = rng.choice([
+    ("right-angle 0 2 4", 180.0),
+    ("perpendicular 0 1 2 4", 90.0),
+    ("parallel 0 1 2 4", 180.0),
+    ("parallel 1 0 2 4", 0.0),
+  ]) else panic("there are four")
+  radians =
+    (bearing + (1 + 20 * rng.float()) * if rng.chance(0.5) { 1.0 } else { -1.0 }).to_radians()
+  wall = vec2(radians.cos(), radians.sin()) * F64(rng.between(1000, 3000))
+  (x, y) = (whole(wall.x), whole(wall.y))
+  out_by = F64(min(x.abs(), y.abs())).atan2(F64(max(x.abs(), y.abs()))).to_degrees()
+
+  // The wall from 2 to 4 is measured, and may be checked by a diagonal.
+  room = Room { corners: [(0, 0), (5000, 0), (0, 4000), (6000, 9000), (x, 4000 + y)] }
+  var lines = Room { corners: room.corners[..4] }.complete_plan(meters: 0.001)
+    + ["slip: {line}", "distance 2 4 {room.length(2, 4) / 1000}", room.side(4, 2, 1)]
+  if rng.chance(0.5) { lines.push("distance 1 4 {room.length(1, 4) / 1000}") }
+
+  tolerance = Tolerance { meters: 0.001 * 100.0.pow(rng.float()), degrees: out_by / 10 }
+  report = printed(compiled(lines), tolerance)
+  expect report.contains("\n  slip: the others agree") or report.contains("\n  slip: a slip of")
+}
+
+test "a right angle is unchecked if a refit with an angle in its place would hide a slip" (
+  seed: u64,
+) {
+  var rng = random.new(seed)
+  program = compiled(as_measured(generous_plan(edit rng), edit rng))
+  (drawn, tolerance) = (draw(program), any_tolerance(edit rng))
+  fitted = fit(program, drawn, tolerance) catch _ { return }
+  listed = unchecked(program, fitted, tolerance).map(((name, _)) => name)
+  for name, measurement in program.measurements {
+    :right_angle(from, corner, to) = measurement else continue
+    is_hidden = [-10.0, 10.0].any(factor => {
+      var turned = copy program.measurements
+      turned[name] = :angle(from, corner, to, 90 + factor * tolerance.degrees)
+      drawing = refit(program, fitted, turned, tolerance) else return false
+      turned.all((_, each_one) => drawing.examine(each_one).is_within(tolerance))
+    })
+
+    if is_hidden { expect listed.has(name) }
+  }
 }
 
 test "a fit is the same for a plan in any order, and for its program with inputs in any order" (

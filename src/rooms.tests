@@ -132,7 +132,7 @@ pub fn convex_room(edit rng: Rng) -> Room {
   Room { corners }
 }
 
-fn whole(number: F64) -> Int { number.to_int() else panic("a room is small") }
+pub fn whole(number: F64) -> Int { number.to_int() else panic("a room is small") }
 
 // Returns the distance between every two corners, in units of `meters`, and every side.
 pub fn Room.complete_plan(self, meters: F64 = 1) -> List<Text> {
