@@ -82,6 +82,7 @@ None.
   alignment's order, even in a refit without that alignment.
 - A fit that flattens three points onto a line goes against their side. It counts as flat once it's
   within a hundred-thousandth of their size, unless it began about that close.
+- A right angle, parallel or perpendicular is turned from what it states, and not from how it's drawn.
 - If a refit for `Unchecked` loses a side, it's tried once more, with the slip brought in a little at
   a time. A thin triangle can fold on the way down, and its measurements would then seem checked.
 - An alignment's order adds nothing to the strain, but still counts toward whether it agrees.

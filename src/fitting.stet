@@ -9,7 +9,7 @@ import ./plan { Plan }
 import ./program { Program }
 import ./sheet { Sheet }
 import ./side { Side, is_decisive }
-import ./strain { Strain }
+import ./strain { Strain, Twist }
 
 pub type NoFit = unfixed | touching(Point) | against(Side)
 
@@ -24,36 +24,38 @@ pub fn fit(program: Program, drawn: Drawing, tolerance: Tolerance) -> Drawing {
     drawn.unfixed.is_empty()
       and drawn.touching.is_empty()
       and result.unfixed.is_empty()
-      and is_settled(result.sheet, drawn.sheet, program.measurements, tolerance)
+      and is_settled(result.sheet, drawn.sheet, program.measurements, tolerance, none)
       and keeps_all_sides(result.sheet, program)
   }
 
   if not drawn.unfixed.is_empty() { fail NoFit.unfixed }
   if drawn.touching.first() is some(point) { fail NoFit.touching(point) }
 
-  sheet = settle(drawn.sheet, program.measurements, tolerance)
+  sheet = settle(drawn.sheet, program.measurements, tolerance, none)
   if broken_side(program, drawn.sheet, sheet) is some(side) { fail NoFit.against(side) }
   Drawing.of(sheet)
 }
 
-// Fits again from a fitted drawing, with other measurements. Returns none if that loses a side.
+// Fits again from a fitted drawing, with other measurements or a twist. Returns none if that loses
+// a side.
 pub fn refit(
   program: Program,
   fitted: Drawing,
   measurements: Measurements,
   tolerance: Tolerance,
+  twist: Twist? = none,
 ) -> Drawing? {
   claim if result is some(drawing) { keeps_all_sides(drawing.sheet, program) }
 
-  sheet = settle(fitted.sheet, measurements, tolerance)
+  sheet = settle(fitted.sheet, measurements, tolerance, twist)
   if broken_side(program, fitted.sheet, sheet) is none { Drawing.of(sheet) } else { none }
 }
 
-fn settle(sheet: Sheet, measurements: Measurements, tolerance: Tolerance) -> Sheet {
-  claim is_settled(result, sheet, measurements, tolerance)
+fn settle(sheet: Sheet, measurements: Measurements, tolerance: Tolerance, twist: Twist?) -> Sheet {
+  claim is_settled(result, sheet, measurements, tolerance, twist)
 
   start = sheet.places.values()
-  strain = Strain(measurements, tolerance, sheet.places.keys(), start)
+  strain = Strain(measurements, tolerance, sheet.places.keys(), start, twist)
   moved = sheet.moved_to(seen_from_start(descend(strain, start)))
 
   // If there was nothing to gain, rounding may have made it a hair worse.
@@ -90,8 +92,9 @@ spec fn is_settled(
   before: Sheet,
   measurements: Measurements,
   tolerance: Tolerance,
+  twist: Twist?,
 ) -> Bool {
-  strain = Strain(measurements, tolerance, before.places.keys(), before.places.values())
+  strain = Strain(measurements, tolerance, before.places.keys(), before.places.values(), twist)
   (every point: Point { after.has(point) == before.has(point) })
     and not strain.total(after.places.values()) > strain.total(before.places.values())
 }

@@ -2,9 +2,10 @@
 import ./drawing { Drawing, Finding, Tolerance }
 import ./fitting { refit }
 import ./inputs { with_value }
-import ./measurement { Measurement, Measurements }
+import ./measurement { Comparison, Measurement, Measurements }
 import ./program { Program }
 import ./sensitivity { Slip, trials }
+import ./strain { Twist }
 
 // A slip that ought to show is this many times the tolerance.
 const slip_factor = 10.0
@@ -24,51 +25,67 @@ pub fn suspects(program: Program, fitted: Drawing, tolerance: Tolerance) -> List
   })
 }
 
-// Returns each distance or angle that could have slipped without showing, by name, and that slip.
+// Returns each measurement that could have slipped without showing, by name, and that slip.
 pub fn unchecked(program: Program, fitted: Drawing, tolerance: Tolerance) -> List<(Text, Slip)> {
   program.measurements.keys().sorted().filter_map(name => {
     stated = program.measurements[name]
     slip = try slip_of(stated, tolerance)
-    is_hidden =
-      trials(name, stated, slip).any(trial => would_hide(program, fitted, name, trial, tolerance))
+    is_hidden = if stated.value() is none {
+      slip.amount < 90 and [slip.amount, -slip.amount].any(degrees => {
+        hides_twist(program, fitted, Twist { name, degrees }, tolerance)
+      })
+    } else {
+      trials(name, stated, slip).any(trial => hides_value(program, fitted, name, trial, tolerance))
+    }
+
     if is_hidden { (name, slip) } else { none }
   })
 }
 
-fn would_hide(
+fn hides_value(
   program: Program,
   fitted: Drawing,
   name: Text,
   trial: Measurement,
   tolerance: Tolerance,
 ) -> Bool {
-  var measurements = copy program.measurements
-  measurements[name] = trial
-  drawing = refit(program, fitted, measurements, tolerance)
-    else refit_gently(program, fitted, name, trial, tolerance)
-    else return false
-  all_agree(drawing, measurements, tolerance)
-}
-
-// A slip can swing a drawing so hard that a thin triangle folds on the way, though it needn't. The
-// measurement would then seem to be checked. So this brings the new value in a little at a time.
-fn refit_gently(
-  program: Program,
-  fitted: Drawing,
-  name: Text,
-  trial: Measurement,
-  tolerance: Tolerance,
-) -> Drawing? {
   (some(from), some(to)) =
-    (program.measurements[name].value(), trial.value()) else panic("only a value can slip")
-  var measurements = copy program.measurements, drawing = copy fitted
-  for left in reverse 0..gentle_stages {
-    value = to + (from - to) * F64(left) / F64(gentle_stages)
+    (program.measurements[name].value(), trial.value()) else panic("only a value can be set")
+  var measurements = copy program.measurements
+  drawing = refit_with_slip(fitted, (start, to_come) => {
+    value = to + (from - to) * to_come
     measurements[name] = with_value(name, trial, value.without_exponent()) catch _ {
       panic("it's between two values that were taken")
     }
 
-    drawing = try refit(program, drawing, measurements, tolerance)
+    refit(program, start, measurements, tolerance)
+  }) else return false
+
+  all_agree(drawing, measurements, tolerance)
+}
+
+fn hides_twist(program: Program, fitted: Drawing, twist: Twist, tolerance: Tolerance) -> Bool {
+  drawing = refit_with_slip(fitted, (start, to_come) => {
+    so_far = Twist { ..twist, degrees: twist.degrees * (1 - to_come) }
+    refit(program, start, program.measurements, tolerance, so_far)
+  }) else return false
+
+  // The one that's twisted agrees if it's off by about as much as the twist.
+  :compared(found) = drawing.examine(program.measurements[twist.name]) else return false
+  off_by = Comparison { ..found, stated: twist.degrees.abs(), drawn: found.difference().abs() }
+  Finding.compared(off_by).is_within(tolerance)
+    and all_agree(drawing, program.measurements.filter((name, _) => name != twist.name), tolerance)
+}
+
+// `refit_from` refits a drawing with a slip, but for the share of it that's still to come.
+// A slip can swing a drawing so hard that a thin triangle folds on the way, though it needn't. The
+// measurement would then seem to be checked. So the second try brings it in a little at a time.
+fn refit_with_slip(fitted: Drawing, refit_from: fn(Drawing, F64) -> Drawing?) -> Drawing? {
+  if refit_from(fitted, 0) is some(at_once) { return at_once }
+
+  var drawing = copy fitted
+  for left in reverse 0..gentle_stages {
+    drawing = try refit_from(drawing, F64(left) / F64(gentle_stages))
   }
 
   drawing
@@ -77,8 +94,10 @@ fn refit_gently(
 fn slip_of(measurement: Measurement, tolerance: Tolerance) -> Slip? {
   match measurement {
     :distance(_, _, _) => Slip { amount: slip_factor * tolerance.meters, unit: :meters }
-    :angle(_, _, _, _) => Slip { amount: slip_factor * tolerance.degrees, unit: :degrees }
-    :right_angle(_, _, _) | :parallel(_, _) | :perpendicular(_, _) | :aligned(_) => none
+    :angle(_, _, _, _) | :right_angle(_, _, _) | :parallel(_, _) | :perpendicular(_, _) => {
+      Slip { amount: slip_factor * tolerance.degrees, unit: :degrees }
+    }
+    :aligned(_) => none
   }
 }
 

@@ -5,9 +5,9 @@ import ./plan { read_plan }
 import ./report { fit_report }
 
 // Returns the lines under a title of a fit's report. A plan's lines are separated by semicolons.
-fn listed(title: Str, lines: Str) -> List<Text> {
+fn listed(title: Str, lines: Str, degrees: F64 = 0.5) -> List<Text> {
   program = compile(read_plan(lines.replace(";", "\n")))
-  (drawn, tolerance) = (draw(program), Tolerance { meters: 0.01, degrees: 0.5 })
+  (drawn, tolerance) = (draw(program), Tolerance { meters: 0.01, degrees })
   printed = fit_report(program, drawn, fit(program, drawn, tolerance), tolerance)
   section = printed.cut_text("\n{title}\n").1 else return []
   section.cut_text("\n\n").0.lines().map(line => "{line.trim()}")
@@ -48,17 +48,17 @@ test "a wall whose ends fall in one place is a suspect with no value" {
     == ["parallel-A-B-C-D: the others agree without it"]
 }
 
-test "with nothing spare, every distance and angle is unchecked, but a right angle isn't listed" {
-  expect listed(
-    "Unchecked",
-    "{triangle}; angle A B C 100; right-angle B A D; distance A D 1; D left of A B",
-  )
-    == [
-      "A-B: a slip of 0.100 m wouldn't show",
-      "A-B-C: a slip of 5.00° wouldn't show",
-      "A-D: a slip of 0.100 m wouldn't show",
-      "B-C: a slip of 0.100 m wouldn't show",
-    ]
+test "with nothing spare, every measurement is unchecked, but an alignment isn't listed" {
+  plan = "{triangle}; angle A B C 100; right-angle B A D; distance A D 1; D left of A B; "
+    + "aligned A P B; z: distance A P 1"
+  expect listed("Unchecked", plan) == [
+    "A-B: a slip of 0.100 m wouldn't show",
+    "A-B-C: a slip of 5.00° wouldn't show",
+    "A-D: a slip of 0.100 m wouldn't show",
+    "B-C: a slip of 0.100 m wouldn't show",
+    "right-angle-B-A-D: a slip of 5.00° wouldn't show",
+    "z: a slip of 0.100 m wouldn't show",
+  ]
 }
 
 test "nothing is listed as unchecked while a measurement disagrees" {
@@ -80,6 +80,42 @@ test "a slip shows if it would lose a side one way, and --set would refuse it th
   // D is 5 degrees up from the line of A B, as seen from B.
   fence = "distance B D 2; distance D B 2; angle A B D 175; angle D B A 175; D left of A B"
   expect listed("Unchecked", "{checked}; {fence}; angle A B C 177; C right of B D").is_empty()
+}
+
+// In each of these, the wall from C to D is held only by the line that's labeled `turn`.
+fn loose_wall() -> Text {
+  line = each(
+    "right-angle B C D; D left of B C",
+    "parallel A B D C; D left of B C",
+    "parallel A B C D; D left of B C",
+    "perpendicular A M C D; D left of B C; distance A M 3; distance B M 5; M left of A B",
+  )
+  "{checked}; distance A C 5; distance C D 2; turn: {line}"
+}
+
+fn turn_line(lines: Str, degrees: F64 = 0.5) -> Text? {
+  listed("Unchecked", lines, degrees).first_where(line => line.starts_with("turn:"))
+}
+
+test "a right angle, a parallel or a perpendicular is unchecked, unless a diagonal holds it" {
+  plan = loose_wall()
+  expect turn_line(plan) == "turn: a slip of 5.00° wouldn't show"
+  expect turn_line("{plan}; distance B D 3.606") is none
+}
+
+test "a turn either way is enough, if the sides hold" {
+  // X and Y are on either side of the wall from C to D, and 3 degrees from it.
+  marks = "distance A X 3.310; distance B X 4.355; X left of A B; "
+    + "distance A Y 3.012; distance B Y 4.131; Y left of A B"
+  plan = "{loose_wall()}; {marks}"
+  expect turn_line("{plan}; {each("D left of C X", "D right of C Y")}") is not none
+  expect turn_line("{plan}; D left of C X; D right of C Y") is none
+}
+
+test "a turn of 90 degrees or more doesn't count" {
+  plan = loose_wall()
+  expect turn_line(plan, 8.9) == "turn: a slip of 89.00° wouldn't show"
+  expect turn_line(plan, each(9.0, 18.0, 1e308)) is none
 }
 
 test "a refit that brings a point much nearer doesn't overshoot its side" {

@@ -21,12 +21,16 @@ pub type Term { kind: Kind, first: Arrow, second: Arrow, stated: F64, weight: F6
 
 pub data Strain { terms: List<Term> }
 
+// Takes the right angle, parallel or perpendicular `name` to be turned by that many degrees.
+pub data Twist { name: Text, degrees: F64 }
+
 // `places` has the place that each of `points` starts from.
 pub fn Strain.new(
   measurements: Measurements,
   tolerance: Tolerance,
   points: [Point],
   places: [Vec],
+  twist: Twist? = none,
 ) -> Strain {
   positions = Map.of_pairs(List.filled_by(points.size, index => (points[index], index)))
   speck = rounding * reach(places)
@@ -38,6 +42,7 @@ pub fn Strain.new(
     ends = measurement.points().map(point => positions[point])
     for (kind, first, second, stated) in parts(measurement, ends) {
       var term = Term { kind, first, second, stated, weight: 1, speck }
+      if twist is some(turn) and turn.name == name { term.stated += turn.degrees }
 
       // If an angle could lose its direction, a descent might shed its strain in that way.
       if kind != :length and term.measure(first.on(places), second.on(places)) is not none {
@@ -150,6 +155,9 @@ fn Term.measure(self, u: Vec, v: Vec) -> (F64, Vec, Vec)? {
   turn = across.dot(v).atan2(along.dot(v)).to_degrees()
   by_u = across * (-1 / length).to_degrees()
   by_v = v.perpendicular() * (1 / v.length_squared()).to_degrees()
-  if @kind == :slant { return (turn - 180 * (turn / 180).round(), by_u, by_v) }
+  if @kind == :slant {
+    return (turn - 180 * ((turn - @stated) / 180).round(), by_u, by_v)
+  }
+
   if turn < 0 { (-turn, -by_u, -by_v) } else { (turn, by_u, by_v) }
 }
