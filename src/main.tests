@@ -1354,3 +1354,23 @@ test "a right angle that nothing checks is listed as unchecked" with scenarios {
     expect run_command("fit -", input: input) == CommandResult { exit_code: 0, stdout }
   })
 }
+
+test "a measurement after a comment that ends in a vertical tab isn't lost" with scenarios {
+  input = "distance A B 4\ndistance B C 3\r\ndistance A C 5\nC left of A B\n"
+    + "# again\u{b}distance A C 5.5\n"
+  stdout = """
+    Points, in meters, with A at the origin and B on the x axis
+      point      x      y
+      A      0.000  0.000
+      B      4.000  0.000
+      C      4.000  3.000
+
+    Checks, allowing 0.01 m and 0.5°
+      measurement   stated    drawn    off by
+      A-C.2        5.500 m  5.000 m  -0.500 m  DISAGREES
+
+    """
+  with_tool(() => {
+    expect run_command("run -", input: input) == CommandResult { exit_code: 1, stdout }
+  })
+}
