@@ -1374,3 +1374,50 @@ test "a measurement after a comment that ends in a vertical tab isn't lost" with
     expect run_command("run -", input: input) == CommandResult { exit_code: 1, stdout }
   })
 }
+
+const line_breaks: List<Text> = [
+  "\n",
+  "\r\n",
+  "\r",
+  "\u{b}",
+  "\u{c}",
+  "\u{85}",
+  "\u{2028}",
+  "\u{2029}",
+]
+
+// Ends each line in any of those ways. A blank line can't end in LF after a CR, as that's one
+// break.
+fn broken_anyhow(lines: [Text], edit rng: Rng) -> Text {
+  var text = ""
+  for line in lines {
+    text.add(line)
+    ending = rng.choice(line_breaks) else panic("there are some")
+    text.add(if text.ends_with("\r") and ending == "\n" { "\r\n" } else { ending })
+  }
+
+  text
+}
+
+test "whatever breaks the lines of a plan or a program, the answer is the same" (seed: u64)
+    with scenarios {
+  var rng = random.new(seed)
+  plan = any_plan(edit rng)
+  with_tool(() => {
+    for file in [plan, run_command("compile -", input: plan).stdout] {
+      var lines = List<Text>()
+      for line in file.lines() {
+        lines.extend(match rng.below(4) {
+          0 => ["{line} # checked"]
+          1 => ["# next", "", "{line}"]
+          else => ["{line}"]
+        })
+      }
+
+      // A mistake shows how the lines are counted.
+      if rng.chance(0.3) { lines.insert(rng.below(lines.size), "oops") }
+      expect run_command("run -", input: broken_anyhow(lines, edit rng))
+        == run_command("run -", input: lines.join("\n"))
+    }
+  })
+}
