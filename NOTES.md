@@ -29,6 +29,7 @@ None.
 15. With `--csv`, the coordinates and the exit code are just those that the same command gives without
     it. Standard output has the line `point,x,y`, a line for each row of the table of points, and
     nothing else. After bad input, it's empty.
+16. Whatever breaks a file's lines, of those in README.md, the answer is the same.
 
 ## Other rules
 - The compiler tries each step on the plan's own values, so that it never picks lines that don't

@@ -28,8 +28,9 @@ pub data Line { number: Int, words: List<Text> }
 // Splits a file into words, and leaves out comments and blank lines. An accented letter is the same
 // whether it was typed as one character or two.
 pub fn split_lines(text: Str) -> List<Line> {
+  composed = unicode.nfc(text.trim_prefix("\u{feff}"))
   var lines = List<Line>()
-  for index, line in unicode.nfc(text.trim_prefix("\u{feff}")).lines() {
+  for index, line in composed.lines().flat_map(part => unicode.split_where(part, is_other_break)) {
     words: List<Text> = unicode
       .split_where(line.cut('#').0, c => c.is_space())
       .filter(word => not word.is_empty())
@@ -38,6 +39,11 @@ pub fn split_lines(text: Str) -> List<Line> {
   }
 
   lines
+}
+
+// An editor may show any of these as the end of a line, as it does LF and CRLF.
+fn is_other_break(c: Char) -> Bool {
+  c is '\r' | '\u{b}' | '\u{c}' | '\u{85}' | '\u{2028}' | '\u{2029}'
 }
 
 pub fn read_name(word: Str) -> Text {
