@@ -1421,3 +1421,51 @@ test "whatever breaks the lines of a plan or a program, the answer is the same" 
     }
   })
 }
+
+test "a slip that a fit would pass is unchecked, even if no refit leads there" with scenarios {
+  input = """
+    distance A B 2.58
+    angle A B C 8.5
+    angle B C A 6.65
+    C right of B A
+    distance C D 2.51
+    angle B C D 11.33
+    D left of C B
+    distance A E 1.68
+    distance D E 0.64
+    E right of A D
+    """
+  stdout = """
+    Points, in meters, with A at the origin and B on the x axis
+      point       x      y
+      A       0.000  0.000
+      B       2.580  0.000
+      C      -3.179  0.861
+      D      -0.672  0.985
+      E      -0.505  1.602
+
+    Measurements, allowing 0.01 m and 0.5°
+      measurement   stated    drawn   off by
+      A-B          2.580 m  2.580 m  0.000 m  ok
+      A-B-C          8.50°    8.50°    0.00°  ok
+      A-E          1.680 m  1.680 m  0.000 m  ok
+      B-C-A          6.65°    6.65°    0.00°  ok
+      B-C-D         11.33°   11.33°    0.00°  ok
+      C-D          2.510 m  2.510 m  0.000 m  ok
+      D-E          0.640 m  0.640 m  0.000 m  ok
+
+    Unchecked
+      A-B: a slip of 0.100 m wouldn't show
+      A-B-C: a slip of 5.00° wouldn't show
+      A-E: a slip of 0.100 m wouldn't show
+      B-C-A: a slip of 5.00° wouldn't show
+      B-C-D: a slip of 5.00° wouldn't show
+      C-D: a slip of 0.100 m wouldn't show
+      D-E: a slip of 0.100 m wouldn't show
+
+    """
+  with_tool(() => {
+    expect run_command("fit - --set A-B-C=3.5", input: input).exit_code == 0
+    expect run_command("fit -", input: input) == CommandResult { exit_code: 0, stdout }
+  })
+}
