@@ -189,6 +189,13 @@ fn fit(file: Path?, options: Fit) -> Exit {
         == shown.is_good(reported, asked(options.tolerance, options.angle_tolerance))
   }
 
+  // A report can tell what another fit would exit with, since `would_pass` gives the same verdict.
+  claim if succeeds {
+    last load(_, _) returned loaded
+      and (result == :good)
+        == fitting.would_pass(loaded, asked(options.tolerance, options.angle_tolerance))
+  }
+
   program = load(file, options.set) catch stop {
     if stop.exit != :flawed { fail stop }
 

@@ -1,7 +1,7 @@
 // These tests run the real main on a simulated machine.
 import random { Rng }
 import server/scenarios { CommandResult, run_command, write_file }
-import ./rooms { as_measured, random_room }
+import ./rooms { Room, as_measured, random_room }
 
 const room = """
   distance A B 4
@@ -1467,5 +1467,50 @@ test "a slip that a fit would pass is unchecked, even if no refit leads there" w
   with_tool(() => {
     expect run_command("fit - --set A-B-C=3.5", input: input).exit_code == 0
     expect run_command("fit -", input: input) == CommandResult { exit_code: 0, stdout }
+  })
+}
+
+// Returns a rectangle with a corner that's fixed by two angles, where a slip can send it far.
+fn sighted_rectangle(edit rng: Rng) -> List<Text> {
+  (width, depth) = (rng.between(2, 6), rng.between(2, 6))
+  shape = Room { corners: [(0, 0), (width, 0), (width, depth), (0, depth)] }
+  [
+    shape.distance(0, 1),
+    shape.distance(1, 2),
+    "angle 0 1 2 {89.8 + rng.float() * 0.4}",
+    shape.corner(0, 3, 2),
+    shape.corner(1, 3, 2),
+    shape.side(2, 0, 1),
+    shape.side(2, 3, 1),
+  ]
+}
+
+test "every slip that would exit with 0 on the saved program is under Unchecked" (seed: u64)
+    with scenarios {
+  var rng = random.new(seed)
+  plan = if rng.chance(0.5) {
+    as_measured(sighted_rectangle(edit rng), edit rng).join("\n")
+  } else {
+    any_plan(edit rng)
+  }
+
+  (meters, degrees) = if rng.chance(0.5) { (0.01, 0.5) } else { (0.02, 0.25) }
+  command = "fit - --tolerance {meters} --angle-tolerance {degrees}"
+  with_tool(() => {
+    saved = run_command("compile -", input: plan).stdout
+    outcome = run_command(command, input: plan)
+    if outcome.exit_code != 0 or outcome.stdout.starts_with("Not fitted") { return }
+
+    listed = lines_under("Unchecked", outcome.stdout).map(line => "{line.cut(':').0}")
+    for line in saved.lines() {
+      ["input", name, "=", kind, ..] = line.words().list() else continue
+      if kind is not "distance" | "angle" or listed.has(name) { continue }
+
+      value = line.cut_last(' ').1?.to_float() else panic("it ends with its value")
+      slip = 10 * if kind == "angle" { degrees } else { meters }
+      for typed in [value + slip, value - slip] {
+        expect run_command("{command} --csv --set {name}={typed}", input: saved).exit_code != 0
+      }
+    }
   })
 }
