@@ -32,16 +32,14 @@ pub fn audit(line: Str, places: Places) -> Audit {
   }
 }
 
-// Returns whether a side is narrow, or none if points that coincide keep it from holding either
-// way.
-pub fn narrowness(line: Str, places: Places) -> Bool? {
+// Points coincide if they're no more than `speck` apart.
+pub fn is_narrow(line: Str, places: Places, speck: F64) -> Bool {
   words = line.words().list()
   is_bend = words[2] == "of"
   names = [words[if is_bend { 0 } else { 1 }], words[words.size - 2], words[words.size - 1]]
   p = names.map(name => places[name])
-  if min(length(p[0], p[1]), length(p[1], p[2])) < 1e-6 { return none }
+  if min(length(p[0], p[1]), min(length(p[1], p[2]), length(p[2], p[0]))) <= speck { return false }
   if not is_bend { return 89 <= corner(p) <= 91 }
-  if length(p[2], p[0]) < 1e-6 { return none }
   max(corner(p), max(corner([p[1], p[2], p[0]]), corner([p[2], p[0], p[1]]))) > 179
 }
 

@@ -1,7 +1,7 @@
 // Tries the rules on narrow sides, on rooms with corners that are nearly straight or nearly square.
 import random { Rng }
 import vectors { vec2 }
-import ./auditor { Places, audit, narrowness }
+import ./auditor { is_narrow }
 import ./compiler { compile }
 import ./drawing { draw }
 import ./explain { telling_side }
@@ -10,8 +10,9 @@ import ./plan { Plan, read_plan }
 import ./program { Start }
 import ./rooms { Room, as_measured, crooked_room }
 import ./sheet { Sheet }
-import ./side { Side }
+import ./side { Side, is_decisive }
 import ./step { Step }
+import ./strain { reach }
 import ./survey { Survey }
 import ./listing { read_program, write_program }
 import ./measurement { Wall }
@@ -69,11 +70,13 @@ fn always_chooses(side: Side, step: Step, plan: Plan) -> Bool {
 }
 
 fn rules_out(side: Side, place: Vec, step: Step, sheet: Sheet, plan: Plan) -> Bool {
+  if is_decisive(sheet.margin(side, step.point, place)) { return false }
+
+  // Points coincide only if they differ by rounding, at the drawing's size.
   var places = copy sheet.places
+  speck = 1e-10 * reach(places.values())
   places[step.point] = place
-  is_narrow = narrowness(side.written(), places) else return true
-  audit(side.written(), places) is :side(false)
-    and (not is_narrow or always_chooses(side, step, plan))
+  not is_narrow(side.written(), places, speck) or always_chooses(side, step, plan)
 }
 
 // Returns a step's two crossings, if it has two.
