@@ -30,6 +30,8 @@ None.
     it. Standard output has the line `point,x,y`, a line for each row of the table of points, and
     nothing else. After bad input, it's empty.
 16. Whatever breaks a file's lines, of those in README.md, the answer is the same.
+17. If a fitted report exits with 0, every distance or `angle` whose slip would also exit with 0 on
+    the saved program is under `Unchecked`. That includes a slip that would pass as `Not fitted`.
 
 ## Other rules
 - The compiler tries each step on the plan's own values, so that it never picks lines that don't

@@ -1,6 +1,6 @@
 // Says what to measure again, by refitting a fitted drawing with one measurement left out or wrong.
 import ./drawing { Drawing, Finding, Tolerance }
-import ./fitting { refit }
+import ./fitting { refit, would_pass }
 import ./inputs { with_value }
 import ./measurement { Comparison, Measurement, Measurements }
 import ./program { Program }
@@ -35,11 +35,22 @@ pub fn unchecked(program: Program, fitted: Drawing, tolerance: Tolerance) -> Lis
         hides_twist(program, fitted, Twist { name, degrees }, tolerance)
       })
     } else {
-      trials(name, stated, slip).any(trial => hides_value(program, fitted, name, trial, tolerance))
+      // The steps may lead to a drawing that no refit reaches, and the other way round.
+      tried = trials(name, stated, slip)
+      tried.any(trial => hides_value(program, fitted, name, trial, tolerance))
+        or tried.any(trial => would_pass(with_input(program, name, trial), tolerance))
     }
 
     if is_hidden { (name, slip) } else { none }
   })
+}
+
+fn with_input(program: Program, name: Text, trial: Measurement) -> Program {
+  var measurements = copy program.measurements
+  measurements[name] = trial
+  program.with_inputs(measurements) catch _ {
+    panic("a new value doesn't change what a measurement is of")
+  }
 }
 
 fn hides_value(
