@@ -1514,3 +1514,45 @@ test "every slip that would exit with 0 on the saved program is under Unchecked"
     }
   })
 }
+
+test "a false side is a suspect, ahead of the distances that it strains" with scenarios {
+  input = """
+    distance A B 4
+    distance B C 3
+    distance C D 4
+    distance D A 3
+    distance A C 5
+    distance B D 5
+    C left of A B
+    D right of A C
+    """
+  stdout = """
+    Points, in meters, with A at the origin and B on the x axis
+      point      x       y
+      A      0.000   0.000
+      B      4.915   0.000
+      C      3.614   2.169
+      D      1.301  -2.169
+
+    Measurements, allowing 0.01 m and 0.5°
+      measurement   stated    drawn    off by
+      A-B          4.000 m  4.915 m   0.915 m  DISAGREES
+      A-C          5.000 m  4.215 m  -0.785 m  DISAGREES
+      B-C          3.000 m  2.529 m  -0.471 m  DISAGREES
+      B-D          5.000 m  4.215 m  -0.785 m  DISAGREES
+      C-D          4.000 m  4.915 m   0.915 m  DISAGREES
+      D-A          3.000 m  2.529 m  -0.471 m  DISAGREES
+
+    Suspects
+      `C left of A B`: all agree with `C right of A B`
+      `D right of A C`: all agree with `D left of A C`
+      A-B: the others agree without it, and make it 7.211 m
+      A-C: the others agree without it, and make it 1.400 m
+      B-D: the others agree without it, and make it 1.400 m
+      C-D: the others agree without it, and make it 7.211 m
+
+    """
+  with_tool(() => {
+    expect run_command("fit -", input: input) == CommandResult { exit_code: 1, stdout }
+  })
+}
