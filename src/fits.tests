@@ -5,14 +5,14 @@ import vectors { vec2 }
 import ./auditor { audit, strain_of }
 import ./compiler { compile }
 import ./drawing { Drawing, Tolerance, draw }
-import ./fitting { fit, refit }
+import ./fitting { fit, refit, would_pass }
 import ./geometry { distance }
 import ./inputs { with_values }
 import ./listing { read_program, write_program }
 import ./plan { read_plan }
 import ./program { Program }
 import ./report { fit_report, not_fitted }
-import ./rooms { Room, as_measured, convex_room, random_room, whole }
+import ./rooms { Room, as_measured, convex_room, random_room, reversed_side, whole }
 import ./slips { unchecked }
 
 const usual = Tolerance { meters: 0.01, degrees: 0.5 }
@@ -222,4 +222,54 @@ test "the suspects and the unchecked are those that fresh fits would give" (seed
   expect lines_with("others agree", report) == suspects
   expect lines_with("wouldn't show", report) == unchecked
   expect report.contains("no one measurement") == (not is_good and suspects.is_empty())
+}
+
+// Returns a saved program as an architect would edit it, to reverse a side and turn its angles.
+fn with_reversed(listed: Str, side: Str) -> Text {
+  var edited = listed.replace("where {side}\n", "where {opposite(side)}\n")
+  [point, _, "of", from, to] = side.words().list() else return edited
+  for line in listed.lines() {
+    ["input", name, "=", "angle", a, b, c, _] = line.words().list() else continue
+    if [a, b, c].sorted() != [point, from, to].sorted() { continue }
+    for next in [" ", "\n"] {
+      (left, right) = ("left by {name}{next}", "right by {name}{next}")
+      edited = edited.split_text(left).map(part => part.replace(right, left)).join(right)
+    }
+  }
+
+  edited
+}
+
+fn opposite(side: Str) -> Text { reversed_side(side) else panic("that's a side") }
+
+test "the suspect sides are those whose reversal in the saved program would pass" (seed: u64) {
+  var rng = random.new(seed)
+  room = random_room(edit rng)
+  var lines = room.sufficient_plan(edit rng)
+  edit false_side = lines.first_where(line => line.contains(" of ")) else return
+  false_side = opposite(false_side)
+  for _ in 0..=rng.below(3) {
+    ends = rng.sample(List.filled_by(room.corners.size, index => index), 2)
+    lines.push(room.distance(ends[0], ends[1]))
+  }
+
+  program = compiled(if rng.chance(0.5) { as_measured(lines, edit rng) } else { lines })
+  report = printed(program)
+  if not report.contains("DISAGREES") { return }
+
+  listed = write_program(program)
+  expected = listed.lines().filter_map(line => {
+    side = try line.strip_prefix("  where ")
+    if not would_pass(read_program(with_reversed(listed, side)), usual) { return none }
+    "`{side}`: all agree with `{opposite(side)}`"
+  })
+
+  others = lines_with("others agree", report)
+  section = report.cut_text("\nSuspects\n").1 else panic("something disagrees")
+  expect section.lines().map(line => "{line.trim()}")
+    == if (expected + others).is_empty() {
+      ["no one measurement explains it"]
+    } else {
+      expected + others
+    }
 }
