@@ -88,6 +88,8 @@ None.
 - A right angle, parallel or perpendicular is turned from what it states, and not from how it's drawn.
 - If a refit for `Unchecked` loses a side, it's tried once more, with the slip brought in a little at
   a time. A thin triangle can fold on the way down, and its measurements would then seem checked.
+- A suspect side is one of the program's `where` lines, and it's reversed wherever it has just those
+  words. So a false side that's stated again in other words isn't listed.
 - An alignment's order adds nothing to the strain, but still counts toward whether it agrees.
 - If a fit starts with two points of a measurement in one place, so that it has no direction, it adds
   nothing to the strain until they part. It disagrees, as in `run`. If it's a suspect with no drawn

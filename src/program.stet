@@ -89,6 +89,11 @@ pub fn Program.with_inputs(self, measurements: Measurements) -> Program {
   program
 }
 
+// Returns the same construction, but with a side the other way round.
+pub fn Program.with_reversed(self, side: Side) -> Program {
+  Program { ..self, steps: @steps.map(step => step.with_reversed(side, @measurements)) }
+}
+
 pub fn Program.fixes(self, point: Point) -> Bool { @fixed.has(point) }
 
 pub fn Program.sides(self) -> List<Side> { @steps.flat_map(step => step.sides) }

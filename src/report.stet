@@ -207,7 +207,11 @@ fn cells(finding: Finding, tolerance: Tolerance) -> List<Text> {
 }
 
 fn suspects(program: Program, fitted: Drawing, tolerance: Tolerance) -> Text {
-  lines = slips.suspects(program, fitted, tolerance).map(suspect => {
+  sides = slips.suspect_sides(program, tolerance).map(side => {
+    "`{side.written()}`: all agree with `{side.reversed().written()}`"
+  })
+
+  lines = sides + slips.suspects(program, fitted, tolerance).map(suspect => {
     line = "{suspect.name}: the others agree without it"
     if program.measurements[suspect.name] is :aligned(_) { return line }
     :compared(comparison) = suspect.finding else return line

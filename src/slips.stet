@@ -1,10 +1,11 @@
-// Says what to measure again, by refitting a fitted drawing with one measurement left out or wrong.
+// Says what to measure again, by fitting again with one measurement left out or wrong, or one side.
 import ./drawing { Drawing, Finding, Tolerance }
 import ./fitting { refit, would_pass }
 import ./inputs { with_value }
 import ./measurement { Comparison, Measurement, Measurements }
 import ./program { Program }
 import ./sensitivity { Slip, trials }
+import ./side { Side }
 import ./strain { Twist }
 
 // A slip that ought to show is this many times the tolerance.
@@ -23,6 +24,11 @@ pub fn suspects(program: Program, fitted: Drawing, tolerance: Tolerance) -> List
     if not all_agree(drawing, others, tolerance) { return none }
     Suspect { name, finding: drawing.examine(program.measurements[name]) }
   })
+}
+
+// Returns each side that a fit would pass with if it were reversed, in the program's order.
+pub fn suspect_sides(program: Program, tolerance: Tolerance) -> List<Side> {
+  Set.of(program.sides()).keys().filter(side => would_pass(program.with_reversed(side), tolerance))
 }
 
 // Returns each measurement that could have slipped without showing, by name, and that slip.

@@ -1,12 +1,18 @@
 import ./compiler { compile }
 import ./drawing { draw }
 import ./fitting { fit }
+import ./listing { read_program, write_program }
 import ./plan { read_plan }
 import ./report { fit_report }
 
 // Returns the lines under a title of a fit's report. A plan's lines are separated by semicolons.
 fn listed(title: Str, lines: Str, degrees: F64 = 0.5) -> List<Text> {
-  program = compile(read_plan(lines.replace(";", "\n")))
+  listed_for(title, compiled(lines), degrees)
+}
+
+fn compiled(lines: Str) -> Program { compile(read_plan(lines.replace(";", "\n"))) }
+
+fn listed_for(title: Str, program: Program, degrees: F64 = 0.5) -> List<Text> {
   (drawn, tolerance) = (draw(program), Tolerance { meters: 0.01, degrees })
   printed = fit_report(program, drawn, fit(program, drawn, tolerance), tolerance)
   section = printed.cut_text("\n{title}\n").1 else return []
@@ -46,6 +52,23 @@ test "a wall whose ends fall in one place is a suspect with no value" {
   twins = "{triangle}; distance A C 5; distance A D 5; distance B D 3; D left of A B"
   expect listed("Suspects", "{twins}; parallel A B C D")
     == ["parallel-A-B-C-D: the others agree without it"]
+}
+
+test "a side is reversed along with the angle that it opens" {
+  plan = "{triangle}; right-angle A B C; angle B C D 90; distance C D 4; D right of B C; z: distance D A 3"
+  expect listed("Suspects", plan)[..2] == [
+    "`C left of A B`: all agree with `C right of A B`",
+    "`D right of B C`: all agree with `D left of B C`",
+  ]
+}
+
+test "an acute side can be a suspect, and is listed once however often a program has it" {
+  plan = "distance A B 4; distance A C 3; angle A B C 30; C left of A B; acute A C B; "
+    + "distance A M 0.1; aligned A M B; z: distance C M 2.903"
+  line = "  where acute A C B\n"
+  twice = read_program(write_program(compiled(plan)).replace(line, line + line))
+  expect listed_for("Suspects", twice).filter(text => text.starts_with("`"))
+    == ["`acute A C B`: all agree with `obtuse A C B`"]
 }
 
 test "with nothing spare, every measurement is unchecked, but an alignment isn't listed" {

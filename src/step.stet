@@ -81,6 +81,30 @@ pub fn Step.trusts(self, side: Side, measurements: Measurements) -> Bool {
   @measurements().any(name => side.opens(measurements[name]))
 }
 
+// Returns this step with a side the other way round, and so with each angle that the side opens.
+pub fn Step.with_reversed(self, side: Side, measurements: Measurements) -> Step {
+  Step {
+    point: @point,
+    first: @first.with_reversed(side, measurements),
+    second: @second.with_reversed(side, measurements),
+    sides: @sides.map(stated => if stated == side { side.reversed() } else { stated }),
+  }
+}
+
+fn Curve.with_reversed(self, side: Side, measurements: Measurements) -> Curve {
+  match self {
+    :circle(_, _) => self
+    :line(through, along, turns) => {
+      :line(through, along, turns.map(turn => turn.with_reversed(side, measurements)))
+    }
+    :arc(chord, turn) => :arc(chord, turn.with_reversed(side, measurements))
+  }
+}
+
+fn Turn.with_reversed(self, side: Side, measurements: Measurements) -> Turn {
+  if side.opens(measurements[@by]) { Turn { ..self, way: @way.undone() } } else { self }
+}
+
 // The claims use the terms below, which are kept apart from the lists that the code builds.
 
 pub spec fn Step.relies_on(self, point: Point) -> Bool {
