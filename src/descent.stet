@@ -47,7 +47,10 @@ fn slide(strain: Strain, start: [Vec]) -> List<Vec> {
     for _ in 0..lap_size {
       (total, noise) = (strain.total(places), rounding_in(strain, places))
       if stride(strain, places, damping) is some(next) {
-        if not next.gain > noise { return close_in(strain, places, damping, total + noise) }
+        if not next.gain > noise {
+          return close_in(strain, places, next, damping, total + noise)
+        }
+
         if downhill(strain, next.places, total, damping) is some(lower) {
           (places, damping) = (lower, damping / 4)
           continue
@@ -62,13 +65,18 @@ fn slide(strain: Strain, start: [Vec]) -> List<Vec> {
 }
 
 // The last gains are too small to show in the strain, but a loosely held point may still have some
-// way to go. So this strides on for as long as they shrink quickly.
-fn close_in(strain: Strain, start: [Vec], damping: F64, most_strain: F64) -> List<Vec> {
-  var places = copy start, gain = F64.infinity()
-  while stride(strain, places, damping) is some(next)
-      and 0 < next.gain < gain / 2
-      and strain.total(next.places) <= most_strain {
+// way to go. So this strides on for as long as they shrink quickly. `first` is from `start`.
+fn close_in(
+  strain: Strain,
+  start: [Vec],
+  take first: Stride,
+  damping: F64,
+  most_strain: F64,
+) -> List<Vec> {
+  var places = copy start, gain = F64.infinity(), next = first
+  while 0 < next.gain < gain / 2 and strain.total(next.places) <= most_strain {
     (places, gain) = (next.places, next.gain)
+    next = stride(strain, places, damping) else break
   }
 
   places
@@ -92,12 +100,12 @@ fn stride(strain: Strain, places: [Vec], damping: F64) -> Stride? {
   var pulls = List.filled(2 * places.size, 0.0), stiffness = List.filled(places.size, 0.0)
   for term in strain.terms {
     (points, reading) = (term.points(), term.reading(places))
-    for index, point in points {
+    for index, point in points[..term.pulled_count()] {
       (row, slope) = (x_row(point, places.size), reading.slopes[index])
       pulls[row] -= slope.x * reading.off
       pulls[row + 1] -= slope.y * reading.off
       stiffness[point] += slope.length_squared()
-      for other_index, other in points {
+      for other_index, other in points[..term.pulled_count()] {
         add_product(edit matrix, row, slope, x_row(other, places.size), reading.slopes[other_index])
       }
     }

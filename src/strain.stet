@@ -91,10 +91,22 @@ pub fn reach(places: [Vec]) -> F64 {
 
 pub fn Strain.total(self, places: [Vec]) -> F64 { @terms.sum(term => term.square(places)) }
 
-pub fn Term.square(self, places: [Vec]) -> F64 { @reading(places).off.powi(2) }
+pub fn Term.square(self, places: [Vec]) -> F64 {
+  // Most terms are lengths, whose slopes take far longer than their values.
+  if @kind == :length {
+    return ((@first.on(places).length() - @stated) * @weight).powi(2)
+  }
+
+  @reading(places).off.powi(2)
+}
 
 // A point may come more than once.
 pub fn Term.points(self) -> [Int; 4] { [@first.from, @first.to, @second.from, @second.to] }
+
+// Returns how many of its `points` a term pulls on. A length has no slopes for the last two.
+pub fn Term.pulled_count(self) -> Int {
+  if @kind == :length { 2 } else { 4 }
+}
 
 // How far a term is off, with its weight, and how that grows as each of its `points` moves.
 pub data Reading { off: F64, slopes: [Vec; 4] }
