@@ -146,8 +146,8 @@ fn run(file: Path?, options: Run) -> Exit {
 fn fit(file: Path?, options: Fit) -> Exit {
   // The drawing that's reported as fitted is the fit of the run's own.
   claim before report.fit_report(reported, origin, shown, allowed) {
-    last fitting.fit(given, start, weights) returned settled
-      and identical((given, start, weights, settled), (reported, origin, allowed, shown))
+    fitting.fit(reported, origin, allowed) returns settled
+      and identical(settled, shown)
       and identical(origin, drawing.draw(reported))
   }
 

@@ -1,4 +1,5 @@
 // Says what to measure again, by fitting again with one measurement left out or wrong, or one side.
+import parallel
 import ./drawing { Drawing, Finding, Tolerance }
 import ./fitting { refit, would_pass }
 import ./inputs { with_value }
@@ -28,27 +29,40 @@ pub fn suspects(program: Program, fitted: Drawing, tolerance: Tolerance) -> List
 
 // Returns each side that a fit would pass with if it were reversed, in the program's order.
 pub fn suspect_sides(program: Program, tolerance: Tolerance) -> List<Side> {
-  Set.of(program.sides()).keys().filter(side => would_pass(program.with_reversed(side), tolerance))
+  sides = parallel.map(Set.of(program.sides()).keys(), side => {
+    if would_pass(program.with_reversed(side), tolerance) { some(side) } else { none }
+  })
+
+  sides.filter_map(found => found)
 }
 
 // Returns each measurement that could have slipped without showing, by name, and that slip.
 pub fn unchecked(program: Program, fitted: Drawing, tolerance: Tolerance) -> List<(Text, Slip)> {
-  program.measurements.keys().sorted().filter_map(name => {
-    stated = program.measurements[name]
-    slip = try slip_of(stated, tolerance)
-    is_hidden = if stated.value() is none {
-      slip.amount < 90 and [slip.amount, -slip.amount].any(degrees => {
-        hides_twist(program, fitted, Twist { name, degrees }, tolerance)
-      })
-    } else {
-      // The steps may lead to a drawing that no refit reaches, and the other way round.
-      tried = trials(name, stated, slip)
-      tried.any(trial => hides_value(program, fitted, name, trial, tolerance))
-        or tried.any(trial => would_pass(with_input(program, name, trial), tolerance))
-    }
+  names = program.measurements.keys().sorted()
+  slips = parallel.map(names, name => hidden_slip(program, fitted, name, tolerance))
+  slips.filter_map(found => found)
+}
 
-    if is_hidden { (name, slip) } else { none }
-  })
+fn hidden_slip(
+  program: Program,
+  fitted: Drawing,
+  name: Text,
+  tolerance: Tolerance,
+) -> (Text, Slip)? {
+  stated = program.measurements[name]
+  slip = try slip_of(stated, tolerance)
+  is_hidden = if stated.value() is none {
+    slip.amount < 90 and [slip.amount, -slip.amount].any(degrees => {
+      hides_twist(program, fitted, Twist { name, degrees }, tolerance)
+    })
+  } else {
+    // The steps may lead to a drawing that no refit reaches, and the other way round.
+    tried = trials(name, stated, slip)
+    tried.any(trial => hides_value(program, fitted, name, trial, tolerance))
+      or tried.any(trial => would_pass(with_input(program, name, trial), tolerance))
+  }
+
+  if is_hidden { (name, slip) } else { none }
 }
 
 fn with_input(program: Program, name: Text, trial: Measurement) -> Program {
