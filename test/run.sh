@@ -90,6 +90,9 @@ expect_exit 1 timeout 3 "$PROGRAM" fit hall.plan --set P10-P13=5.6
 expect_text out 'P10-P13: the others agree without it'
 hall 200 > hall.plan
 expect_exit 0 timeout 30 "$PROGRAM" fit hall.plan
+sed 's/^P101 left/P101 right/' hall.plan > folded.plan
+expect_exit 1 timeout 60 "$PROGRAM" fit folded.plan
+expect_text out '`P101 right of P99 P100`: all agree with `P101 left of P99 P100`'
 
 # --csv makes no refits, so this should take under a second. The report would take half a minute.
 hall 1000 > hall.plan
