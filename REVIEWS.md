@@ -159,3 +159,7 @@ Each is as the tickets or NOTES.md allow. The worst is first, and the numbers go
 12. **Should a distance that's measured twice hide what a point lacks?** In
     `distance A B 4; distance A C 3.000; distance A C 3.002`, C needs a second line or circle. But all
     that's said is that `the circle around A and the circle around A fail to meet by 0.002 m`.
+
+## Settled since
+The ticket "Five faults that hide a wrong drawing" took up the bug above, and questions 1, 3, 5, 9 and
+11. The owner settled the other questions as the program works, and README.md gives those limits.
