@@ -1556,3 +1556,220 @@ test "a false side is a suspect, ahead of the distances that it strains" with sc
     expect run_command("fit -", input: input) == CommandResult { exit_code: 1, stdout }
   })
 }
+
+test "compile prints the steps that it found, and lists all else as checks" with scenarios {
+  input = """
+    distance B C 2,5
+    C left of A B
+    front: distance A B 4
+    angle A B C 100
+    distance A C 5.07
+    distance C D 1
+    base A B
+    """
+  stdout = """
+    riscar program 1
+
+    input A-B-C = angle A B C 100
+    input A-C = distance A C 5.07
+    input B-C = distance B C 2.5
+    input C-D = distance C D 1
+    input front = distance A B 4
+
+    start A B by front
+    fix C
+      on circle around B radius B-C
+      on line through B along A B then right by A-B-C
+      where C left of A B
+
+    unfixed D - it lies on the circle around C, but needs a second line or circle
+    check A-C
+    check C-D
+    base A B
+    end
+
+    """
+  stderr =
+    "riscar: can't fix D: it lies on the circle around C, but needs a second line or circle\n"
+  with_tool(() => {
+    expect run_command("compile -", input: input) == CommandResult { exit_code: 1, stdout, stderr }
+  })
+}
+
+test "a slip is ten times the tolerance for its unit, for an angle too" with scenarios {
+  input = """
+    base A B
+    distance A B 4
+    distance B C 3
+    angle A B C 110
+    C left of A B
+    right-angle B A D
+    distance A D 2
+    D left of A B
+    """
+  stdout = """
+    Points, in meters, with A at the origin and B on the x axis
+      point      x      y
+      A      0.000  0.000
+      B      4.000  0.000
+      C      5.026  2.819
+      D      0.000  2.000
+
+    Measurements, allowing 0.005 m and 0.2°
+      measurement         stated    drawn   off by
+      A-B                4.000 m  4.000 m  0.000 m  ok
+      A-B-C              110.00°  110.00°    0.00°  ok
+      A-D                2.000 m  2.000 m  0.000 m  ok
+      B-C                3.000 m  3.000 m  0.000 m  ok
+      right-angle-B-A-D   90.00°   90.00°    0.00°  ok
+
+    Unchecked
+      A-B: a slip of 0.050 m wouldn't show
+      A-B-C: a slip of 2.00° wouldn't show
+      A-D: a slip of 0.050 m wouldn't show
+      B-C: a slip of 0.050 m wouldn't show
+      right-angle-B-A-D: a slip of 2.00° wouldn't show
+
+    """
+  with_tool(() => {
+    expect run_command("fit - --tolerance 0.005 --angle-tolerance 0,2", input: input)
+      == CommandResult { exit_code: 0, stdout }
+  })
+}
+
+test "a right angle isn't listed as unchecked if its slip would be 90 degrees" with scenarios {
+  input = """
+    base A B
+    distance A B 5
+    distance B C 4
+    right-angle A B C
+    C left of A B
+    """
+  stdout = """
+    Points, in meters, with A at the origin and B on the x axis
+      point      x      y
+      A      0.000  0.000
+      B      5.000  0.000
+      C      5.000  4.000
+
+    Measurements, allowing 0.01 m and 9°
+      measurement         stated    drawn   off by
+      A-B                5.000 m  5.000 m  0.000 m  ok
+      B-C                4.000 m  4.000 m  0.000 m  ok
+      right-angle-A-B-C   90.00°   90.00°    0.00°  ok
+
+    Unchecked
+      A-B: a slip of 0.100 m wouldn't show
+      B-C: a slip of 0.100 m wouldn't show
+
+    """
+  with_tool(() => {
+    expect run_command("fit - --angle-tolerance 9", input: input)
+      == CommandResult { exit_code: 0, stdout }
+  })
+}
+
+test "an alignment that agrees can be a suspect, and is given no value" with scenarios {
+  input = """
+    base A B
+    distance A B 4
+    aligned A P B
+    distance A P 1.5
+    distance P B 2.59
+    """
+  stdout = """
+    Points, in meters, with A at the origin and B on the x axis
+      point      x      y
+      A      0.000  0.000
+      B      4.030  0.000
+      P      1.470  0.000
+
+    Measurements, allowing 0.01 m and 0.5°
+      measurement     stated    drawn    off by
+      A-B            4.000 m  4.030 m   0.030 m  DISAGREES
+      A-P            1.500 m  1.470 m  -0.030 m  DISAGREES
+      P-B            2.590 m  2.560 m  -0.030 m  DISAGREES
+      aligned-A-P-B  0.000 m  0.000 m   0.000 m  ok
+
+    Suspects
+      A-B: the others agree without it, and make it 4.090 m
+      A-P: the others agree without it, and make it 1.410 m
+      P-B: the others agree without it, and make it 2.500 m
+      aligned-A-P-B: the others agree without it
+
+    """
+  with_tool(() => {
+    expect run_command("fit -", input: input) == CommandResult { exit_code: 1, stdout }
+  })
+}
+
+test "if curves only touch, fit gives the run's report, with its warning" with scenarios {
+  input = """
+    distance A B 4
+    distance A M 1.3
+    distance B M 2.7
+    """
+  stdout = """
+    Not fitted, as the lines or circles of M only touch.
+    Points, in meters, with A at the origin and B on the x axis
+      point      x      y
+      A      0.000  0.000
+      B      4.000  0.000
+      M      1.300  0.000
+
+    Sensitive to small errors
+      M: its lines or circles meet at only 0.00°
+
+    No measurement is spare, so nothing checks the drawing.
+
+    """
+  with_tool(() => {
+    expect run_command("fit -", input: input) == CommandResult { exit_code: 0, stdout }
+  })
+}
+
+test "with --csv, no fit comes first, then a lost base, then the points left out" with scenarios {
+  input = """
+    base A Z
+    distance A B 4
+    distance B C 3
+    right-angle A B C
+    C right of A B
+    distance C Z 1
+    """
+  stdout = """
+    point,x,y
+    A,0.000,0.000
+    B,4.000,0.000
+    C,4.000,-3.000
+
+    """
+  stderr = """
+    Not fitted, as some points aren't fixed.
+    The base A Z isn't drawn as a line, so the start stands in for it.
+    riscar: can't fix Z: it lies on the circle around C, but needs a second line or circle
+
+    """
+  with_tool(() => {
+    expect run_command("fit - --csv", input: input)
+      == CommandResult { exit_code: 1, stdout, stderr }
+  })
+}
+
+test "a plan with no distance isn't fitted, and its points are named" with scenarios {
+  with_tool(() => {
+    expect run_command("fit -", input: "right-angle A B C\nC left of A B\n") == CommandResult {
+      exit_code: 1,
+      stdout: "Not fitted, as some points aren't fixed.\n",
+      stderr: "riscar: the plan has no distance to start from, so these aren't fixed: A, B, C\n",
+    }
+  })
+}
+
+test "a fit refuses a tolerance of 0, even for a plan that it would meet exactly" with scenarios {
+  input = "base A B\ndistance A B 5\ndistance B C 4\nright-angle A B C\nC left of A B\n"
+  with_tool(() => {
+    expect run_command("fit - --tolerance 0", input: input)
+      == refusal("--tolerance: has to be more than 0 (see --help)")
+  })
+}
