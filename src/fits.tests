@@ -5,10 +5,11 @@ import vectors { vec2 }
 import ./auditor { audit, strain_of }
 import ./compiler { compile }
 import ./drawing { Drawing, Tolerance, draw }
-import ./fitting { fit, refit, would_pass }
+import ./fitting { fit, refit }
 import ./geometry { distance }
 import ./inputs { with_values }
 import ./listing { read_program, write_program }
+import ./outcome { would_pass }
 import ./plan { read_plan }
 import ./program { Program }
 import ./report { fit_report, not_fitted }

@@ -36,14 +36,6 @@ pub fn fit(program: Program, drawn: Drawing, tolerance: Tolerance) -> Drawing {
   Drawing.of(sheet)
 }
 
-// Returns whether the command `fit` would exit with 0. If there's no fit, it judges the run's
-// drawing.
-pub fn would_pass(program: Program, tolerance: Tolerance) -> Bool {
-  drawn = draw(program)
-  fitted = fit(program, drawn, tolerance) catch _ { return drawn.is_good(program, tolerance) }
-  fitted.is_good(program, tolerance)
-}
-
 // Fits again from a fitted drawing, with other measurements or a twist. Returns none if that loses
 // a side.
 pub fn refit(

@@ -4,12 +4,71 @@ import ./drawing { Drawing, Finding, Tolerance }
 import ./fitting { NoFit }
 import ./geometry { Vec }
 import ./measurement { Point, Unit, Wall }
+import ./outcome { Method, Outcome }
 import ./program { Program, Unfixed }
 import ./sensitivity { Move, largest_fitted_moves, largest_moves }
 import ./slips
 
 // Where curves cross at less than this, an error of 1 cm moves their point by more than 10 cm.
 const shallow_degrees = 5
+
+pub type Format = report | csv
+
+// `text` is for standard output, and `caveats` go to standard error before it.
+pub data Printout { text: Text, caveats: List<Text> = [] }
+
+pub fn lay_out(
+  program: Program,
+  outcome: Outcome,
+  tolerance: Tolerance,
+  format: Format,
+) -> Printout {
+  // The points that are printed are those of the drawing that's judged, whatever the format.
+  claim point_rows called
+  claim before point_rows(places) { are_coordinates_of(places, outcome.shown(), program) }
+
+  // The measurements are compared with that drawing too, by the same tolerances.
+  claim before finding_lines(_, reported, shown, allowed) {
+    identical((reported, shown, allowed), (program, outcome.shown(), tolerance))
+  }
+
+  // Only a fit that was made is reported as one.
+  claim (csv called) == (format == :csv)
+  claim (fit_report called) == (format == :report and outcome.fit is :made(_))
+
+  printout = match (format, outcome.fit) {
+    (:csv, _) => csv(program, outcome)
+    (:report, :made(fitted)) => {
+      Printout { text: fit_report(program, outcome.drawn, fitted, tolerance) }
+    }
+    (:report, :not_asked | :refused(_)) => {
+      Printout { text: report(program, outcome.drawn, tolerance) }
+    }
+  }
+
+  if outcome.fit is :refused(reason) { printout.not_fitted(reason, format) } else { printout }
+}
+
+// They're from the base, or else from the start.
+spec fn are_coordinates_of(places: Map<Point, Vec>, drawing: Drawing, program: Program) -> Bool {
+  identical(some(places), drawing.sheet.coordinates(program.base else program.start.wall))
+    or identical(places, drawing.sheet.places)
+}
+
+// This is for a plan that has no program, and so no point that's fixed.
+pub fn lay_out_nothing(method: Method, format: Format) -> Printout {
+  printout = Printout { text: if format == :csv { csv_header } else { "" } }
+  if method == :fit { printout.not_fitted(:unfixed, format) } else { printout }
+}
+
+// Begins a printout by saying why there's no fit.
+fn Printout.not_fitted(take self, reason: NoFit, format: Format) -> Printout {
+  line = not_fitted(reason)
+  match format {
+    :report => Printout { ..self, text: "{line}\n{@text}" }
+    :csv => Printout { ..self, caveats: [line] + @caveats }
+  }
+}
 
 pub fn report(program: Program, drawing: Drawing, tolerance: Tolerance) -> Text {
   view = view_of(program, drawing)
@@ -45,26 +104,22 @@ pub fn fit_report(program: Program, drawn: Drawing, fitted: Drawing, tolerance: 
   sections.filter(text => not text.is_empty()).join("\n")
 }
 
-// An importer stops at the first line that isn't a point. So `caveats` is kept apart from `text`,
-// with the lines that say which points are missing, and whether the rest are from another base.
-pub data Csv { text: Text, caveats: List<Text> }
+const csv_header = "point,x,y\n"
 
-pub const csv_header = "point,x,y\n"
+// An importer stops at the first line that isn't a point. So the lines that say which points are
+// missing, and whether the rest are from another base, are caveats.
+fn csv(program: Program, outcome: Outcome) -> Printout {
+  view = if outcome.fit is :made(fitted) {
+    fitted_view(program, outcome.drawn, fitted)
+  } else {
+    view_of(program, outcome.drawn)
+  }
 
-pub fn csv(program: Program, drawing: Drawing) -> Csv {
-  csv_of(program, view_of(program, drawing), drawing.unfixed)
-}
-
-pub fn fit_csv(program: Program, drawn: Drawing, fitted: Drawing) -> Csv {
-  csv_of(program, fitted_view(program, drawn, fitted), fitted.unfixed)
-}
-
-// A point's name has no comma, space or double quote, so nothing needs quoting.
-fn csv_of(program: Program, view: View, unfixed: Unfixed) -> Csv {
+  // A point's name has no comma, space or double quote, so nothing needs quoting.
   lines = point_rows(view.places).map(row => "{row.join(",")}\n")
-  var caveats = cant_fix_lines(unfixed)
+  var caveats = cant_fix_lines(outcome.drawn.unfixed)
   if view.base is none { caveats.insert(0, stand_in_line(program)) }
-  Csv { text: csv_header + lines.join(""), caveats }
+  Printout { text: csv_header + lines.join(""), caveats }
 }
 
 pub fn not_fitted(reason: NoFit) -> Text {

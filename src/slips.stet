@@ -1,9 +1,10 @@
 // Says what to measure again, by fitting again with one measurement left out or wrong, or one side.
 import parallel
 import ./drawing { Drawing, Finding, Tolerance }
-import ./fitting { refit, would_pass }
+import ./fitting { refit }
 import ./inputs { with_value }
 import ./measurement { Comparison, Measurement, Measurements }
+import ./outcome { would_pass }
 import ./program { Program }
 import ./sensitivity { Slip, trials }
 import ./side { Side }
