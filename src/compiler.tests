@@ -1,7 +1,4 @@
-import ./plan { read_plan }
-
-// A plan's lines are separated by semicolons here.
-fn compiled(lines: Str) -> Program { compile(read_plan(lines.replace(";", "\n"))) }
+import ./helpers { compiled }
 
 // Lists each point in the order that it's fixed, with the measurements that fix it.
 fn order(lines: Str) -> Text {

@@ -1,13 +1,13 @@
 import random
 import ./auditor { Places, audit }
-import ./drawing { Tolerance }
+import ./helpers { usual }
 import ./plan { read_plan }
 import ./rooms { convex_room }
 
 fn descended(lines: [Text], start: Places) -> Places {
   measurements = read_plan(lines.join("\n")).measurements
   points = start.keys()
-  strain = Strain(measurements, Tolerance { meters: 0.01, degrees: 0.5 }, points, start.values())
+  strain = Strain(measurements, usual, points, start.values())
   places = descend(strain, start.values())
   Map.of_pairs(List.filled_by(points.size, index => (points[index], places[index])))
 }

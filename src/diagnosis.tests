@@ -1,10 +1,7 @@
-import ./compiler { compile }
-import ./plan { read_plan }
+import ./helpers { compiled }
 
-// A plan's lines are separated by semicolons here.
 fn reasons(lines: Str) -> List<Text> {
-  unfixed = compile(read_plan(lines.replace(";", "\n"))).unfixed
-  unfixed.map((point, texts) => "{point}: {texts.join(" / ")}")
+  compiled(lines).unfixed.map((point, texts) => "{point}: {texts.join(" / ")}")
 }
 
 const triangle = "distance A B 4; distance A C 5; distance B C 3"

@@ -1,16 +1,14 @@
 import vectors { vec2 }
-import ./compiler { compile }
+import ./helpers { compiled, usual }
 import ./listing { read_program }
 import ./measurement { Unit }
 import ./plan { read_plan }
 
-// A plan's lines are separated by semicolons here, and each plan has A and B 4 m apart.
-fn compiled(lines: Str) -> Program {
-  compile(read_plan("distance A B 4; {lines}".replace(";", "\n")))
-}
+const wall = "distance A B 4"
 
+// Returns where a point is drawn, given `wall` and these lines.
 fn place_of(point: Point, lines: Str) -> Text {
-  place = draw(compiled(lines)).sheet.places.get(point) else return "none"
+  place = draw(compiled("{wall}; {lines}")).sheet.places.get(point) else return "none"
   "{Unit.meters.digits(place.x)} {Unit.meters.digits(place.y)}"
 }
 
@@ -69,7 +67,7 @@ test "an alignment passes its direction to the walls along it" {
 test "each kind of measurement is held to the tolerance for its own unit" {
   // A B C D is a rectangle of 4 m by 3 m, but for C, which is 0.1 m too far to the right. That
   // tilts B C by 1.909 degrees. E is on A B, and M is 0.1 m from it.
-  var drawing = draw(compiled(""))
+  var drawing = draw(compiled(wall))
   drawing.sheet.put("C", vec2(4.1, 3.0))
   drawing.sheet.put("D", vec2(0.0, 3.0))
   drawing.sheet.put("E", vec2(2.0, 0.0))
@@ -95,13 +93,13 @@ test "a used measurement that the drawing doesn't keep still counts against it" 
   // C D lends its direction to the line from B to E. C and D are fixed by distances alone, since
   // the parallel through C misses the circles of D.
   program = compiled(
-    "parallel A B C D; perpendicular C D B E; distance B E 3; E left of A B; "
+    "{wall}; parallel A B C D; perpendicular C D B E; distance B E 3; E left of A B; "
       + "distance A C 5.4; distance B C 5.4; C left of A B; "
       + "distance B D 1.55; distance E D 1.55; D right of B E"
   )
   drawing = draw(program)
   expect drawing.unfixed.is_empty() and program.checks().is_empty()
-  expect not drawing.is_good(program, Tolerance { meters: 0.01, degrees: 0.5 })
+  expect not drawing.is_good(program, usual)
 }
 
 test "a step gives no place if the points that it takes a direction from are in one place" {
@@ -137,7 +135,7 @@ test "a step gives no place if the points that it takes a direction from are in 
 
 test "walls whose ends fall in one place never count as parallel" {
   program = compiled(
-    "distance A C 5; distance B C 3; C left of A B; "
+    "{wall}; distance A C 5; distance B C 3; C left of A B; "
       + "distance A D 5; distance B D 3; D left of A B; perpendicular A B C D; parallel A B C D"
   )
   drawing = draw(program)

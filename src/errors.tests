@@ -1,27 +1,15 @@
 // Tries the rules in NOTES.md on rooms that were measured with small errors, or with a false side.
 import random { Rng }
 import ./auditor { audit }
-import ./compiler { compile }
 import ./drawing { Tolerance, draw }
+import ./helpers { compiled_lines, run_report, usual }
 import ./listing { read_program, write_program }
 import ./plan { read_plan }
-import ./program { Program }
-import ./report { report }
 import ./rooms { as_measured, convex_room, random_room, reversed_side }
-
-const usual = Tolerance { meters: 0.01, degrees: 0.5 }
-
-fn compiled(lines: [Text]) -> Program { compile(read_plan(lines.join("\n"))) }
-
-// Returns a plan that has enough to fix its room, and often has spare measurements of every kind.
-fn generous_plan(edit rng: Rng) -> List<Text> {
-  room = random_room(edit rng)
-  room.sufficient_plan(edit rng) + room.haphazard_plan(edit rng)
-}
 
 // However wrong a plan is, its drawing keeps its sides, and the verdict is what the auditor finds.
 fn expect_honest_drawing(lines: [Text]) {
-  program = compiled(lines)
+  program = compiled_lines(lines)
   drawing = draw(program)
   points = read_plan(lines.join("\n")).points()
   expect (drawing.sheet.places.keys() + drawing.unfixed.keys()).sorted() == points
@@ -29,7 +17,6 @@ fn expect_honest_drawing(lines: [Text]) {
 
   var meters = 0.0, degrees = 0.0
   for line in lines {
-    if line.is_empty() { continue }
     match audit(line, drawing.sheet.places) {
       :meters(off_by) => meters = max(meters, off_by)
       :degrees(off_by) => degrees = max(degrees, off_by)
@@ -54,13 +41,13 @@ fn expect_honest_drawing(lines: [Text]) {
 
 test "with an error in every value, the sides hold and the verdict is exact" (seed: u64) {
   var rng = random.new(seed)
-  lines = generous_plan(edit rng)
+  lines = random_room(edit rng).generous_plan(edit rng)
   expect_honest_drawing(as_measured(lines, edit rng))
 }
 
 test "with false sides too, the sides hold and the verdict is exact" (seed: u64) {
   var rng = random.new(seed)
-  var lines = generous_plan(edit rng)
+  var lines = random_room(edit rng).generous_plan(edit rng)
   if rng.chance(0.5) { lines = as_measured(lines, edit rng) }
   for edit line in lines {
     if rng.chance(0.15) and reversed_side(line) is some(false_side) { line = false_side }
@@ -73,7 +60,7 @@ test "with errors of 3 mm, an ordinary room is drawn in full and is true to 2 cm
   var rng = random.new(seed)
   room = convex_room(edit rng)
   lines = as_measured(room.complete_plan(meters: 0.001), edit rng)
-  drawing = draw(compiled(lines))
+  drawing = draw(compiled_lines(lines))
   expect drawing.unfixed.is_empty()
   for a in 0..room.corners.size {
     for b in 0..a {
@@ -89,7 +76,7 @@ test "a room whose every diagonal was measured isn't passed with a false side" (
   rng.shuffle(edit lines)
   index = lines.find_where(line => line.contains(" of ")) else panic("a convex room has sides")
   lines[index] = reversed_side(lines[index]) else panic("that's a side")
-  program = compiled(lines)
+  program = compiled_lines(lines)
   expect not draw(program).is_good(program, usual)
   expect_honest_drawing(lines)
 }
@@ -97,7 +84,7 @@ test "a room whose every diagonal was measured isn't passed with a false side" (
 // Returns a plan with errors, false sides, labels and a base, and with some of its lines left out.
 fn untidy_plan(edit rng: Rng) -> List<Text> {
   var lines: List<Text> = ["distance 0 1 5", "base {rng.below(2)} 2"]
-  for index, line in as_measured(generous_plan(edit rng), edit rng) {
+  for index, line in as_measured(random_room(edit rng).generous_plan(edit rng), edit rng) {
     match (reversed_side(line), rng.below(8)) {
       (_, 0) => {}
       (some(false_side), 1) => lines.push(false_side)
@@ -115,21 +102,21 @@ test "an untidy plan gives one program in any order, which reports the same when
 ) {
   var rng = random.new(seed)
   var lines = untidy_plan(edit rng)
-  program = compiled(lines)
+  program = compiled_lines(lines)
   rng.shuffle(edit lines)
-  listed = write_program(compiled(lines))
+  listed = write_program(compiled_lines(lines))
   expect listed == write_program(program)
 
   saved = read_program(listed)
   expect saved == program
-  expect report(saved, draw(saved), usual) == report(program, draw(program), usual)
+  expect run_report(saved) == run_report(program)
 }
 
 test "every line of a plan is in its program, and each input is used or checked" (seed: u64) {
   var rng = random.new(seed)
   lines = untidy_plan(edit rng)
   var inputs = List<Text>(), used = Set<Text>(), checks = List<Text>(), measured = List<Text>()
-  program = compiled(lines)
+  program = compiled_lines(lines)
   for line in write_program(program).lines() {
     words: List<Text> = line.words().map(word => "{word}")
     match words {
@@ -159,7 +146,7 @@ test "every line of a plan is in its program, and each input is used or checked"
   sides = Set.of(read_plan(lines.join("\n")).sides.map(side => side.written()))
   expect sides == Set.of(lines.filter(line => reversed_side(line) is not none))
 
-  printed = report(program, draw(program), usual)
+  printed = run_report(program)
   expect checks.all(name => printed.contains("\n  {name} "))
   expect program.unfixed.all((point, _) => printed.contains("\n  {point}: "))
 }

@@ -3,37 +3,19 @@ import math { tau }
 import random { Rng }
 import vectors { vec2 }
 import ./auditor { audit, strain_of }
-import ./compiler { compile }
 import ./drawing { Drawing, Tolerance, draw }
 import ./fitting { fit, refit }
 import ./geometry { distance }
+import ./helpers { any_tolerance, compiled_lines, fit_report, lines_under, lines_with, usual }
 import ./inputs { with_values }
 import ./listing { read_program, write_program }
 import ./outcome { would_pass }
-import ./plan { read_plan }
 import ./program { Program }
-import ./report { fit_report, not_fitted }
 import ./rooms { Room, as_measured, convex_room, random_room, reversed_side, whole }
 import ./slips { unchecked }
 
-const usual = Tolerance { meters: 0.01, degrees: 0.5 }
-
-fn compiled(lines: [Text]) -> Program { compile(read_plan(lines.join("\n"))) }
-
 fn printed(program: Program, tolerance: Tolerance = usual) -> Text {
-  drawn = draw(program)
-  fitted = fit(program, drawn, tolerance) catch reason { return not_fitted(reason) }
-  fit_report(program, drawn, fitted, tolerance)
-}
-
-fn any_tolerance(edit rng: Rng) -> Tolerance {
-  if rng.chance(0.5) { return usual }
-  Tolerance { meters: 0.001 * 50.0.pow(rng.float()), degrees: 0.05 * 50.0.pow(rng.float()) }
-}
-
-fn generous_plan(edit rng: Rng) -> List<Text> {
-  room = random_room(edit rng)
-  (room.sufficient_plan(edit rng) + room.haphazard_plan(edit rng)).filter(line => line != "")
+  fit_report(program, tolerance) catch reason { "Not fitted: {reason}" }
 }
 
 // Puts one distance off, and labels it `slip`.
@@ -49,9 +31,9 @@ test "a fit has the run's points and sides, the least strain nearby, and an exac
   seed: u64,
 ) {
   var rng = random.new(seed)
-  var lines = as_measured(generous_plan(edit rng), edit rng)
+  var lines = as_measured(random_room(edit rng).generous_plan(edit rng), edit rng)
   if rng.chance(0.5) { slip(edit lines, rng.float() / 2, edit rng) }
-  (program, tolerance) = (compiled(lines), any_tolerance(edit rng))
+  (program, tolerance) = (compiled_lines(lines), any_tolerance(edit rng))
   drawn = draw(program)
   fitted = fit(program, drawn, tolerance) catch _ { return }
   places = fitted.sheet.places
@@ -103,15 +85,15 @@ test "in an ordinary room, a slip of ten times the tolerance is a suspect or unc
   var lines = survey(convex_room(edit rng), edit rng)
   tolerance = Tolerance { meters: 0.001 + rng.float() * 0.012, degrees: 0.5 }
   slip(edit lines, 10 * tolerance.meters, edit rng)
-  report = printed(compiled(lines), tolerance)
+  report = printed(compiled_lines(lines), tolerance)
   expect report.contains("\n  slip: the others agree") or report.contains("\n  slip: a slip of")
 }
 
 test "in any room that's fitted, such a slip is a suspect or unchecked" (seed: u64) {
   var rng = random.new(seed)
-  var lines = generous_plan(edit rng)
+  var lines = random_room(edit rng).generous_plan(edit rng)
   slip(edit lines, 0.02, edit rng)
-  report = printed(compiled(lines), Tolerance { meters: 0.002, degrees: 0.1 })
+  report = printed(compiled_lines(lines), Tolerance { meters: 0.002, degrees: 0.1 })
   if report.starts_with("Not fitted") { return }
   expect report.contains("\n  slip: the others agree") or report.contains("\n  slip: a slip of")
 }
@@ -138,7 +120,7 @@ test "a corner or a pair of walls that's out by ten times the tolerance doesn't 
   if rng.chance(0.5) { lines.push("distance 1 4 {room.length(1, 4) / 1000}") }
 
   tolerance = Tolerance { meters: 0.001 * 100.0.pow(rng.float()), degrees: out_by / 10 }
-  report = printed(compiled(lines), tolerance)
+  report = printed(compiled_lines(lines), tolerance)
   expect report.contains("\n  slip: the others agree") or report.contains("\n  slip: a slip of")
 }
 
@@ -146,7 +128,7 @@ test "a right angle is unchecked if a refit with an angle in its place would hid
   seed: u64,
 ) {
   var rng = random.new(seed)
-  program = compiled(as_measured(generous_plan(edit rng), edit rng))
+  program = compiled_lines(as_measured(random_room(edit rng).generous_plan(edit rng), edit rng))
   (drawn, tolerance) = (draw(program), any_tolerance(edit rng))
   fitted = fit(program, drawn, tolerance) catch _ { return }
   listed = unchecked(program, fitted, tolerance).map(((name, _)) => name)
@@ -167,11 +149,12 @@ test "a fit is the same for a plan in any order, and for its program with inputs
   seed: u64,
 ) {
   var rng = random.new(seed)
-  var lines = as_measured(generous_plan(edit rng), edit rng) + ["base {rng.below(2)} 2"]
+  var lines =
+    as_measured(random_room(edit rng).generous_plan(edit rng), edit rng) + ["base {rng.below(2)} 2"]
   if rng.chance(0.5) { slip(edit lines, 0.2, edit rng) }
-  program = compiled(lines)
+  program = compiled_lines(lines)
   rng.shuffle(edit lines)
-  var listed: List<Text> = write_program(compiled(lines)).lines().map(line => "{line}")
+  var listed: List<Text> = write_program(compiled_lines(lines)).lines().map(line => "{line}")
   rng.shuffle(edit listed[2..2 + program.measurements.size])
   expect printed(read_program(listed.join("\n"))) == printed(program)
 }
@@ -188,15 +171,11 @@ fn with_errors(program: Program, name: Text, meters: F64) -> List<Program> {
   })
 }
 
-fn lines_with(words: Str, report: Str) -> List<Text> {
-  report.lines().filter(line => line.contains(words)).map(line => "{line.trim()}")
-}
-
 test "the suspects and the unchecked are those that fresh fits would give" (seed: u64) {
   var rng = random.new(seed)
   var lines = as_measured(survey(convex_room(edit rng), edit rng), edit rng)
   if rng.chance(0.5) { slip(edit lines, 0.1, edit rng) }
-  program = compiled(lines)
+  program = compiled_lines(lines)
   is_good = fitted_afresh(program).is_good(program, usual)
   var suspects = List<Text>(), unchecked = List<Text>()
   for name, measurement in program.measurements {
@@ -210,7 +189,7 @@ test "the suspects and the unchecked are those that fresh fits would give" (seed
 
     // A measurement without which a point isn't fixed isn't under strain, so it explains nothing.
     :distance(from, to, _) = measurement else panic("a survey has only distances")
-    others = compiled(lines.filter(line => not line.contains("distance {from} {to} ")))
+    others = compiled_lines(lines.filter(line => not line.contains("distance {from} {to} ")))
     if not others.unfixed.is_empty() { continue }
     drawing = fitted_afresh(others)
     if drawing.is_good(others, usual) {
@@ -254,7 +233,7 @@ test "the suspect sides are those whose reversal in the saved program would pass
     lines.push(room.distance(ends[0], ends[1]))
   }
 
-  program = compiled(if rng.chance(0.5) { as_measured(lines, edit rng) } else { lines })
+  program = compiled_lines(if rng.chance(0.5) { as_measured(lines, edit rng) } else { lines })
   report = printed(program)
   if not report.contains("DISAGREES") { return }
 
@@ -265,12 +244,8 @@ test "the suspect sides are those whose reversal in the saved program would pass
     "`{side}`: all agree with `{opposite(side)}`"
   })
 
-  others = lines_with("others agree", report)
-  section = report.cut_text("\nSuspects\n").1 else panic("something disagrees")
-  expect section.lines().map(line => "{line.trim()}")
-    == if (expected + others).is_empty() {
-      ["no one measurement explains it"]
-    } else {
-      expected + others
-    }
+  found = expected + lines_with("others agree", report)
+  suspects: List<Text> = if found.is_empty() { ["no one measurement explains it"] } else { found }
+  expect lines_under("Suspects", report) == suspects
+  expect report.ends_with("  {suspects[suspects.size - 1]}\n")
 }

@@ -1,11 +1,9 @@
-import ./compiler { compile }
 import ./drawing { draw }
-import ./plan { read_plan }
+import ./helpers { compiled, usual }
 
-// A plan's lines are separated by semicolons here.
 fn fitted(lines: Str) -> Drawing {
-  program = compile(read_plan(lines.replace(";", "\n")))
-  fit(program, draw(program), Tolerance { meters: 0.01, degrees: 0.5 })
+  program = compiled(lines)
+  fit(program, draw(program), usual)
 }
 
 fn broken(lines: Str) -> Text? {

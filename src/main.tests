@@ -1,6 +1,7 @@
 // These tests run the real main on a simulated machine.
 import random { Rng }
 import server/scenarios { CommandResult, run_command, write_file }
+import ./helpers { lines_under }
 import ./rooms { Room, as_measured, random_room }
 
 const room = """
@@ -1126,20 +1127,6 @@ fn any_plan(edit rng: Rng) -> Text {
   if rng.chance(0.7) { lines.push("base {2 + rng.below(2)} {rng.below(2)}") }
   lines.push("wall: distance 0 1 {shape.length(0, 1)}")
   lines.join("\n")
-}
-
-// Returns the lines under a report's heading, without their indent.
-fn lines_under(heading: Str, printed: Str) -> List<Text> {
-  var lines = List<Text>(), is_inside = false
-  for line in printed.lines() {
-    if line.strip_prefix("  ") is some(rest) {
-      if is_inside { lines.push(rest) }
-    } else {
-      is_inside = line.starts_with(heading)
-    }
-  }
-
-  lines
 }
 
 test "--csv gives the table and the exit code that the command gives without it" (seed: u64)

@@ -1,11 +1,11 @@
 // Tries the rules on narrow sides, on rooms with corners that are nearly straight or nearly square.
-import random { Rng }
+import random
 import vectors { vec2 }
 import ./auditor { is_narrow }
-import ./compiler { compile }
 import ./drawing { draw }
 import ./explain { telling_side }
 import ./geometry { Vec, distance }
+import ./helpers { compiled, compiled_lines }
 import ./plan { Plan, read_plan }
 import ./program { Start }
 import ./rooms { Room, as_measured, crooked_room }
@@ -37,7 +37,7 @@ test "errors of 3 mm never send a point to its other crossing" (seed: u64) {
     "distance 3 4 {room.length(3, 4) / 1000}",
     if is_square { room.sharpness(1, 0, 4) } else { room.side(4, 0, 1) },
   ]
-  places = draw(compile(read_plan(as_measured(exact, edit rng).join("\n")))).sheet.places
+  places = draw(compiled_lines(as_measured(exact, edit rng))).sheet.places
   expect places.size >= 4
   for index, (x, y) in room.corners {
     place = places.get("{index}") else continue
@@ -94,7 +94,7 @@ test "a true side chooses exactly when it rules out the other crossing, and so d
   var rng = random.new(seed)
   room = crooked_room(edit rng)
   last = room.corners.size - 1
-  plan = read_plan((room.sufficient_plan(edit rng) + room.haphazard_plan(edit rng)).join("\n"))
+  plan = read_plan(room.generous_plan(edit rng).join("\n"))
   (sheet, survey) = (all_but_last(room, plan), Survey(plan))
   truth = room.places()["{last}"]
   var true_sides = List<Text>()
@@ -130,9 +130,9 @@ test "a true side chooses exactly when it rules out the other crossing, and so d
   }
 }
 
-// Says why a point isn't fixed, if it isn't. A plan's lines are separated by semicolons.
+// Says why a point isn't fixed, if it isn't.
 fn obstacle(point: Text, lines: Str) -> Text? {
-  reasons = try compile(read_plan(lines.replace(";", "\n"))).unfixed.get(point)
+  reasons = try compiled(lines).unfixed.get(point)
   reasons[0]
 }
 
@@ -143,7 +143,7 @@ test "a side about the three points of an angle chooses, but only for a step tha
 
   // The line is 0.1 degrees off A B here too, but it takes its direction from B D.
   corner = "distance B D 2; right-angle A B D; D left of A B; angle D B C 89.9; C right of B D"
-  saved = write_program(compile(read_plan("{wall}; {corner}; distance B C 3".replace(";", "\n"))))
+  saved = write_program(compiled("{wall}; {corner}; distance B C 3"))
   loose = read_program(saved.replace("  where C right of B D\n", ""))
   expect draw(loose).unfixed["C"][0].contains("cross in two places")
 }

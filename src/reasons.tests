@@ -1,13 +1,12 @@
 // Spoils plans that were sound, and asks whether the reasons that are given lead to the mistake.
 import random { Rng }
 import ./auditor { audit }
-import ./compiler { compile }
 import ./drawing { draw }
-import ./plan { read_plan }
+import ./helpers { compiled_lines }
 import ./rooms { Room, as_measured, random_room, reversed_side }
 
 fn reasons(lines: [Text]) -> List<Text> {
-  compile(read_plan(lines.join("\n"))).unfixed.values().flat_map(texts => texts)
+  compiled_lines(lines).unfixed.values().flat_map(texts => texts)
 }
 
 // The values are exact, so nothing but the false line can keep curves from their crossing.
@@ -73,7 +72,7 @@ test "whichever two circles of an unfixed point miss, both their radii are blame
   var rng = random.new(seed)
   exact = random_room(edit rng).complete_plan().filter(_ => rng.chance(0.6))
   (lines, tapes) = with_blunders(exact + ["distance 0 1 3"], edit rng)
-  drawing = draw(compile(read_plan(lines.join("\n"))))
+  drawing = draw(compiled_lines(lines))
   for point, texts in drawing.unfixed {
     circles =
       tapes.filter_map(tape => (tape, try drawing.sheet.places.get(try tape.other_end(point))))
@@ -101,9 +100,7 @@ fn sighted_plan(room: Room, edit rng: Rng) -> List<Text> {
   lines
 }
 
-fn fixes(lines: [Text], corner: Int) -> Bool {
-  compile(read_plan(lines.join("\n"))).fixes("{corner}")
-}
+fn fixes(lines: [Text], corner: Int) -> Bool { compiled_lines(lines).fixes("{corner}") }
 
 // A side would do if it picks one crossing, and its opposite picks the other.
 test "another measurement is asked for only if no side would do" (seed: u64) {

@@ -70,7 +70,7 @@ fn Printout.not_fitted(take self, reason: NoFit, format: Format) -> Printout {
   }
 }
 
-pub fn report(program: Program, drawing: Drawing, tolerance: Tolerance) -> Text {
+fn report(program: Program, drawing: Drawing, tolerance: Tolerance) -> Text {
   view = view_of(program, drawing)
   moves = largest_moves(program, view.places, view.base)
   sections = [
@@ -84,7 +84,7 @@ pub fn report(program: Program, drawing: Drawing, tolerance: Tolerance) -> Text 
 }
 
 // `drawn` is what the program's steps give, and `fitted` is where its points went from there.
-pub fn fit_report(program: Program, drawn: Drawing, fitted: Drawing, tolerance: Tolerance) -> Text {
+fn fit_report(program: Program, drawn: Drawing, fitted: Drawing, tolerance: Tolerance) -> Text {
   view = fitted_view(program, drawn, fitted)
   moves = largest_fitted_moves(program, fitted, tolerance, view.places, view.base)
   names = program.measurements.keys().sorted()
@@ -122,7 +122,7 @@ fn csv(program: Program, outcome: Outcome) -> Printout {
   Printout { text: csv_header + lines.join(""), caveats }
 }
 
-pub fn not_fitted(reason: NoFit) -> Text {
+fn not_fitted(reason: NoFit) -> Text {
   cause = match reason {
     :unfixed => "some points aren't fixed"
     :touching(point) => "the lines or circles of {point} only touch"

@@ -118,6 +118,11 @@ pub fn Room.sufficient_plan(self, edit rng: Rng) -> List<Text> {
   lines
 }
 
+// Returns a plan that has enough to fix its room, and often has spare measurements of every kind.
+pub fn Room.generous_plan(self, edit rng: Rng) -> List<Text> {
+  (@sufficient_plan(edit rng) + @haphazard_plan(edit rng)).filter(line => not line.is_empty())
+}
+
 // Returns a room of 4 to 7 corners, in millimeters, whose walls are roughly equal and bulge
 // outward.
 pub fn convex_room(edit rng: Rng) -> Room {

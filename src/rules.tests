@@ -3,18 +3,13 @@ import random
 import ./auditor { audit }
 import ./blame
 import ./compiler { compile }
-import ./drawing { Drawing, Tolerance, draw }
-import ./fitting { fit }
+import ./drawing { Drawing, draw }
+import ./helpers { compiled_lines, fit_report, run_report, tight, usual }
 import ./inputs { with_values }
 import ./listing { read_program, write_program }
 import ./plan { read_plan }
 import ./program { Program }
-import ./report { fit_report, report }
 import ./rooms { Room, random_room, reversed_side }
-
-const tight = Tolerance { meters: 1e-6, degrees: 1e-5 }
-
-fn compiled(lines: [Text]) -> Program { compile(read_plan(lines.join("\n"))) }
 
 // Each point that has a place has to be where it is in the room, as seen from the start.
 fn expect_true_places(room: Room, program: Program, drawing: Drawing, scale: F64 = 1) {
@@ -31,7 +26,7 @@ fn index_of(point: Str) -> Int { point.to_int() else panic("a room's corners are
 test "a plan that says just enough is drawn in full" (seed: u64) {
   var rng = random.new(seed)
   room = random_room(edit rng)
-  program = compiled(room.sufficient_plan(edit rng))
+  program = compiled_lines(room.sufficient_plan(edit rng))
   drawing = draw(program)
   expect drawing.sheet.places.size == room.corners.size and drawing.is_good(program, tight)
   expect_true_places(room, program, drawing)
@@ -55,8 +50,8 @@ test "the coordinates that are printed are the true ones, as seen from any base"
   room = random_room(edit rng)
   ends = rng.sample(List.filled_by(room.corners.size, index => index), 2)
   (from, to) = (ends[0], ends[1])
-  program = compiled(room.sufficient_plan(edit rng) + ["base {from} {to}"])
-  printed = report(program, draw(program), tight)
+  program = compiled_lines(room.sufficient_plan(edit rng) + ["base {from} {to}"])
+  printed = run_report(program, tight)
   for index, row in printed.lines()[2..2 + room.corners.size] {
     [point, x, y] = row.words().list() else panic("a row has a point and two numbers")
     expect index_of(point) == index
@@ -71,15 +66,15 @@ fn number(word: Str) -> F64 { word.to_float() else panic("a coordinate is a numb
 test "the order of a plan's lines makes no difference" (seed: u64) {
   var rng = random.new(seed)
   var lines = random_room(edit rng).haphazard_plan(edit rng)
-  before = write_program(compiled(lines))
+  before = write_program(compiled_lines(lines))
   rng.shuffle(edit lines)
-  expect write_program(compiled(lines)) == before
+  expect write_program(compiled_lines(lines)) == before
 }
 
 test "a saved program is the same program, and draws a larger room from its values" (seed: u64) {
   var rng = random.new(seed)
   room = random_room(edit rng)
-  program = compiled(room.haphazard_plan(edit rng))
+  program = compiled_lines(room.haphazard_plan(edit rng))
   saved = read_program(write_program(program))
   expect saved == program
 
@@ -98,8 +93,8 @@ test "a spare distance that's wrong is never passed" (seed: u64) {
   room = random_room(edit rng)
   last = room.corners.size - 1
   twice = [room.distance(0, last), "distance 0 {last} {room.length(0, last) + 0.03}"]
-  program = compiled(room.sufficient_plan(edit rng) + twice)
-  expect not draw(program).is_good(program, Tolerance { meters: 0.01, degrees: 0.5 })
+  program = compiled_lines(room.sufficient_plan(edit rng) + twice)
+  expect not draw(program).is_good(program, usual)
 }
 
 test "either of the sides that are suggested fixes its point, unless a stated one forbids it" (
@@ -118,11 +113,11 @@ test "a suggested side doesn't override a narrow one" {
 }
 
 fn expect_suggestions_help(room: Room, lines: [Text]) {
-  for point, reasons in compiled(lines).unfixed {
+  for point, reasons in compiled_lines(lines).unfixed {
     reason = reasons.first_where(text => text.contains("two places")) else continue
     if reason.ends_with("so it needs another measurement") { continue }
     side = reason.split('`').get(each(1, 3)) else panic("two sides are suggested")
-    mended = compiled(lines + ["{side}"])
+    mended = compiled_lines(lines + ["{side}"])
 
     // A side for another start takes that one further, but it may still not be the one that's kept.
     if reason.starts_with("if the drawing starts from") {
@@ -161,7 +156,7 @@ fn scaled(program: Program, name: Text, factor: F64) -> Program {
 
 test "only the measurements that are blamed can close a gap" (seed: u64) {
   var rng = random.new(seed)
-  sound = compiled(random_room(edit rng).sufficient_plan(edit rng))
+  sound = compiled_lines(random_room(edit rng).sufficient_plan(edit rng))
   spoiled = rng.choice(sound.measurements.keys()) else return
   program = scaled(sound, spoiled, 0.31)
   for index, step in program.steps {
@@ -178,7 +173,7 @@ test "only the measurements that are blamed can close a gap" (seed: u64) {
 
 test "the report names the side or the measurement that parted two curves" (seed: u64) {
   var rng = random.new(seed)
-  sound = compiled(random_room(edit rng).sufficient_plan(edit rng))
+  sound = compiled_lines(random_room(edit rng).sufficient_plan(edit rng))
   for step in sound.steps {
     for side in step.sides {
       false_side = reversed_side(side.written()) else panic("every side has an opposite")
@@ -194,7 +189,7 @@ test "the report names the side or the measurement that parted two curves" (seed
 }
 
 fn expect_gaps_blamed_on(culprit: Str, program: Program) {
-  printed = report(program, draw(program), tight)
+  printed = run_report(program, tight)
   for index, step in program.steps {
     if gap_at(program, index) is none { continue }
     expect printed.lines().any(line => {
@@ -223,20 +218,19 @@ test "a damaged plan or program is refused, or else gives real numbers" (seed: u
   program = if rng.chance(0.5) {
     compile(read_plan(damaged(lines.join("\n"), edit rng))) catch _ { return }
   } else {
-    read_program(damaged(write_program(compiled(lines)), edit rng)) catch _ { return }
+    read_program(damaged(write_program(compiled_lines(lines)), edit rng)) catch _ { return }
   }
 
-  printed = report(program, draw(program), tight)
+  printed = run_report(program, tight)
   expect not printed.contains("NaN") and not printed.contains("inf ")
 }
 
 test "a damaged program that's fitted gives real numbers" (seed: u64) {
   var rng = random.new(seed)
   room = random_room(edit rng)
-  listed = write_program(compiled(room.sufficient_plan(edit rng) + [room.distance(0, 2)]))
+  listed = write_program(compiled_lines(room.sufficient_plan(edit rng) + [room.distance(0, 2)]))
   program = read_program(damaged(listed, edit rng)) catch _ { return }
-  drawn = draw(program)
-  printed = fit_report(program, drawn, fit(program, drawn, tight) catch _ { return }, tight)
+  printed = fit_report(program, tight) catch _ { return }
   expect not printed.contains("NaN") and not printed.contains("inf ")
 }
 
@@ -244,7 +238,7 @@ test "two lines fix a point exactly when they cross at 0.5 degrees or more" (see
   var rng = random.new(seed)
   side = if rng.chance(0.5) { "left" } else { "right" }
   wall: List<Text> = ["distance A B {rng.between(1, 50)}", "X {side} of A B"]
-  saved = compiled(wall + ["angle B A X 60", "angle A B X 60"])
+  saved = compiled_lines(wall + ["angle B A X 60", "angle A B X 60"])
 
   // Angles are in thousandths of a degree. X is far away, or else very close to A B.
   for crossing in [rng.between(2, 499), 499, 500, rng.between(500, 1000)] {
@@ -252,7 +246,7 @@ test "two lines fix a point exactly when they cross at 0.5 degrees or more" (see
     share = rng.between(1, total - 1)
     (at_a, at_b) = ("{F64(share) / 1000}", "{F64(total - share) / 1000}")
     for program in [
-      compiled(wall + ["angle B A X {at_a}", "angle A B X {at_b}"]),
+      compiled_lines(wall + ["angle B A X {at_a}", "angle A B X {at_b}"]),
       saved.with_inputs(with_values(saved.measurements, [("B-A-X", at_a), ("A-B-X", at_b)])),
     ] {
       drawing = draw(program)

@@ -1,16 +1,11 @@
-import ./compiler { compile }
-import ./drawing { Tolerance, draw }
-import ./fitting { fit }
+import ./drawing { draw }
+import ./helpers { compiled, fit_report, lines_under, lines_with, run_report }
 import ./listing { read_program, write_program }
-import ./plan { read_plan }
-import ./report { fit_report, report }
 
-// A plan's lines are separated by semicolons here.
-fn compiled(lines: Str) -> Program { compile(read_plan(lines.replace(";", "\n"))) }
+fn moves(program: Program) -> List<Text> { lines_with("moves it by", run_report(program)) }
 
-fn moves(program: Program) -> List<Text> {
-  printed = report(program, draw(program), Tolerance { meters: 0.01, degrees: 0.5 })
-  printed.lines().filter(line => line.contains("moves it by")).map(line => "{line.trim()}")
+fn fitted_moves(program: Program) -> List<Text> {
+  lines_under("Sensitive to small errors", fit_report(program))
 }
 
 // A base that's stated in the plan would change the start too.
@@ -91,14 +86,6 @@ test "a trial goes on past a step that fails" {
 test "moves are in the order of the table, and not that of the steps" {
   plan = "{spike}; distance X C 0.1; right-angle A X C; C left of A X"
   expect moves(compiled(plan)) == ["C: 0.01 m in A-B moves it by 0.115 m", spike_move]
-}
-
-// Returns all that a fit's report has under that title.
-fn fitted_moves(program: Program) -> List<Text> {
-  (drawn, tolerance) = (draw(program), Tolerance { meters: 0.01, degrees: 0.5 })
-  printed = fit_report(program, drawn, fit(program, drawn, tolerance), tolerance)
-  section = printed.cut_text("Sensitive to small errors\n").1 else return []
-  section.cut_text("\n\n").0.lines().map(line => "{line.trim()}")
 }
 
 test "with nothing spare, a fit has the run's moves, but no line on a shallow crossing" {

@@ -1,22 +1,9 @@
-import ./compiler { compile }
-import ./drawing { draw }
-import ./fitting { fit }
+import ./helpers { compiled, fit_report, lines_under, usual }
 import ./listing { read_program, write_program }
-import ./plan { read_plan }
-import ./report { fit_report }
 
-// Returns the lines under a title of a fit's report. A plan's lines are separated by semicolons.
-fn listed(title: Str, lines: Str, degrees: F64 = 0.5) -> List<Text> {
-  listed_for(title, compiled(lines), degrees)
-}
-
-fn compiled(lines: Str) -> Program { compile(read_plan(lines.replace(";", "\n"))) }
-
-fn listed_for(title: Str, program: Program, degrees: F64 = 0.5) -> List<Text> {
-  (drawn, tolerance) = (draw(program), Tolerance { meters: 0.01, degrees })
-  printed = fit_report(program, drawn, fit(program, drawn, tolerance), tolerance)
-  section = printed.cut_text("\n{title}\n").1 else return []
-  section.cut_text("\n\n").0.lines().map(line => "{line.trim()}")
+// Returns the lines under a heading of a fit's report.
+fn listed(heading: Str, lines: Str, degrees: F64 = usual.degrees) -> List<Text> {
+  lines_under(heading, fit_report(compiled(lines), Tolerance { ..usual, degrees }))
 }
 
 const triangle = "distance A B 4; distance B C 3; C left of A B"
@@ -67,7 +54,7 @@ test "an acute side can be a suspect, and is listed once however often a program
     + "distance A M 0.1; aligned A M B; z: distance C M 2.903"
   line = "  where acute A C B\n"
   twice = read_program(write_program(compiled(plan)).replace(line, line + line))
-  expect listed_for("Suspects", twice).filter(text => text.starts_with("`"))
+  expect lines_under("Suspects", fit_report(twice)).filter(text => text.starts_with("`"))
     == ["`acute A C B`: all agree with `obtuse A C B`"]
 }
 
@@ -116,7 +103,7 @@ fn loose_wall() -> Text {
   "{checked}; distance A C 5; distance C D 2; turn: {line}"
 }
 
-fn turn_line(lines: Str, degrees: F64 = 0.5) -> Text? {
+fn turn_line(lines: Str, degrees: F64 = usual.degrees) -> Text? {
   listed("Unchecked", lines, degrees).first_where(line => line.starts_with("turn:"))
 }
 

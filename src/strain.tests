@@ -3,7 +3,7 @@ import ./auditor { Places, strain_of }
 import ./plan { read_plan }
 import ./rooms { random_room }
 
-// With these, the unit of strain is the ticket's own.
+// The smaller tolerance is 1, so no weight is scaled, and the strain is as README.md defines it.
 const loose = Tolerance { meters: 1, degrees: 4 }
 
 fn strain_on(lines: [Text], places: Places, tolerance: Tolerance = loose) -> Strain {

@@ -1,15 +1,13 @@
 // Holds a report's lines on moves up to a slow model, which gives each trial to the saved program
 // as `--set` would, and draws it in full.
 import random { Rng }
-import ./compiler { compile }
-import ./drawing { Tolerance, draw }
+import ./drawing { draw }
 import ./geometry { Vec, distance }
+import ./helpers { compiled_lines, lines_with, run_report }
 import ./inputs { with_values }
 import ./listing { read_program, write_program }
 import ./measurement { Wall }
-import ./plan { read_plan }
 import ./program { Program }
-import ./report { report }
 import ./rooms { as_measured, random_room }
 
 data Trial { name: Text, error: Text, places: Map<Text, Vec> }
@@ -45,13 +43,11 @@ fn expected_lines(saved: Program, base: Wall) -> List<Text> {
 }
 
 fn expect_true_moves(program: Program) {
-  printed = report(program, draw(program), Tolerance { meters: 0.01, degrees: 0.5 })
-    .lines()
-    .map(line => "{line}")
-  title = printed.first_where(line => line.starts_with("Points")) else panic("there's a table")
+  printed = run_report(program)
+  title = lines_with("Points", printed).first() else panic("there's a table")
   words = title.words().list()
   base = Wall { from: words[4], to: words[9] }
-  expect printed.filter(line => line.contains("moves it by"))
+  expect printed.lines().filter(line => line.contains("moves it by")).map(line => "{line}")
     == expected_lines(read_program(write_program(program)), base)
 }
 
@@ -77,7 +73,7 @@ test "a point has a line exactly when a trial moves it over 0.1 m, and it's the 
   seed: u64,
 ) {
   var rng = random.new(seed)
-  program = compile(read_plan(resized_plan(edit rng).join("\n")))
+  program = compiled_lines(resized_plan(edit rng))
   expect_true_moves(program)
 
   // Another value may leave points out, and the base among them.
