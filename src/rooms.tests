@@ -179,3 +179,14 @@ pub fn reversed_side(line: Str) -> Text? {
 
   none
 }
+
+// Returns a plan that may leave points unfixed, disagree with itself, or have a base that's lost.
+pub fn any_plan(edit rng: Rng) -> Text {
+  shape = random_room(edit rng)
+  var lines = shape.haphazard_plan(edit rng)
+  if rng.chance(0.7) { lines.append(shape.sufficient_plan(edit rng)) }
+  lines = as_measured(lines, edit rng)
+  if rng.chance(0.7) { lines.push("base {2 + rng.below(2)} {rng.below(2)}") }
+  lines.push("wall: distance 0 1 {shape.length(0, 1)}")
+  lines.join("\n")
+}
