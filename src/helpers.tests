@@ -34,6 +34,10 @@ pub fn fit_report(program: Program, tolerance: Tolerance = usual) -> Text {
   lay_out(program, outcome, tolerance, :report).text
 }
 
+pub fn fit_report_or_reason(program: Program, tolerance: Tolerance = usual) -> Text {
+  fit_report(program, tolerance) catch reason { "Not fitted: {reason}" }
+}
+
 // Returns the lines under a report's heading, without their indent.
 pub fn lines_under(heading: Str, printed: Str) -> List<Text> {
   var lines = List<Text>(), is_inside = false
@@ -51,4 +55,9 @@ pub fn lines_under(heading: Str, printed: Str) -> List<Text> {
 // Returns the lines that have these words, under any heading.
 pub fn lines_with(words: Str, printed: Str) -> List<Text> {
   printed.lines().filter(line => line.contains(words)).map(line => "{line.trim()}")
+}
+
+// Returns the compiler's reasons for all the points that it can't fix.
+pub fn unfixed_reasons(lines: [Text]) -> List<Text> {
+  compiled_lines(lines).unfixed.values().flat_map(texts => texts)
 }

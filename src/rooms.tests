@@ -190,3 +190,12 @@ pub fn any_plan(edit rng: Rng) -> Text {
   lines.push("wall: distance 0 1 {shape.length(0, 1)}")
   lines.join("\n")
 }
+
+// Puts one distance off, and labels it `slip`.
+pub fn add_slip(edit lines: [Text], meters: F64, edit rng: Rng) {
+  rng.shuffle(edit lines)
+  edit line = lines.first_where(text => text.starts_with("distance")) else panic("there's a start")
+  (subject, some(digits)) = line.cut_last(' ') else panic("a distance has a value")
+  value = digits.to_float() else panic("that's a number")
+  line = "slip: {subject} {value + if rng.chance(0.5) { meters } else { -meters }}"
+}

@@ -1,7 +1,6 @@
 // Compiling a program, and running it with other values by `--set`.
 import server/scenarios { CommandResult, run_command, write_file }
 import ../main { refusal, with_tool }
-import ../samples { room }
 
 const bend_program = """
   riscar program 1

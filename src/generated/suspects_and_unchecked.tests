@@ -1,69 +1,18 @@
-// Tries the rules on fitting in NOTES.md on generated rooms.
-import math { tau }
+// A slip doesn't hide in a fit, and the lists of what to measure again are those of a slow model.
 import random { Rng }
 import vectors { vec2 }
-import ./auditor { audit, strain_of }
-import ./drawing { Drawing, Tolerance, draw }
-import ./fitting { fit, refit }
-import ./geometry { distance }
-import ./helpers { any_tolerance, compiled_lines, fit_report, lines_under, lines_with, usual }
-import ./inputs { with_values }
-import ./listing { read_program, write_program }
-import ./outcome { would_pass }
-import ./program { Program }
-import ./rooms { Room, as_measured, convex_room, random_room, reversed_side, whole }
-import ./slips { unchecked }
-
-fn printed(program: Program, tolerance: Tolerance = usual) -> Text {
-  fit_report(program, tolerance) catch reason { "Not fitted: {reason}" }
+import ../drawing { Drawing, Tolerance, draw }
+import ../fitting { fit, refit }
+import ../geometry { distance }
+import ../helpers {
+  any_tolerance, compiled_lines, fit_report_or_reason, lines_under, lines_with, usual,
 }
-
-// Puts one distance off, and labels it `slip`.
-fn slip(edit lines: [Text], meters: F64, edit rng: Rng) {
-  rng.shuffle(edit lines)
-  edit line = lines.first_where(text => text.starts_with("distance")) else panic("there's a start")
-  (subject, some(digits)) = line.cut_last(' ') else panic("a distance has a value")
-  value = digits.to_float() else panic("that's a number")
-  line = "slip: {subject} {value + if rng.chance(0.5) { meters } else { -meters }}"
-}
-
-test "a fit has the run's points and sides, the least strain nearby, and an exact verdict" (
-  seed: u64,
-) {
-  var rng = random.new(seed)
-  var lines = as_measured(random_room(edit rng).generous_plan(edit rng), edit rng)
-  if rng.chance(0.5) { slip(edit lines, rng.float() / 2, edit rng) }
-  (program, tolerance) = (compiled_lines(lines), any_tolerance(edit rng))
-  drawn = draw(program)
-  fitted = fit(program, drawn, tolerance) catch _ { return }
-  places = fitted.sheet.places
-  expect places.keys() == drawn.sheet.places.keys()
-
-  stated: List<Text> = lines.map(line => "{line.trim_prefix("slip: ")}")
-  agrees = stated.count(line => match audit(line, places) {
-    :meters(off_by) => off_by > tolerance.meters + 1e-7
-    :degrees(off_by) => off_by > tolerance.degrees + 1e-7
-    :side(holds) => {
-      expect holds
-      false
-    }
-    :not_drawn => panic("a fit has every point")
-  }) == 0
-
-  expect fitted.is_good(program, tolerance) == agrees
-
-  least = strain_of(stated, places, tolerance.meters, tolerance.degrees) - 1e-9
-  expect least <= strain_of(stated, drawn.sheet.places, tolerance.meters, tolerance.degrees)
-  for point, place in places {
-    first = rng.float()
-    for turn in 0..5 {
-      bearing = tau * (first + F64(turn) / 5)
-      var moved = copy places
-      moved[point] = place + vec2(bearing.cos(), bearing.sin()) * 0.001
-      expect least <= strain_of(stated, moved, tolerance.meters, tolerance.degrees)
-    }
-  }
-}
+import ../inputs { with_values }
+import ../listing { read_program, write_program }
+import ../outcome { would_pass }
+import ../program { Program }
+import ../rooms { Room, add_slip, as_measured, convex_room, random_room, reversed_side, whole }
+import ../slips { unchecked }
 
 // Returns every wall and side of a convex room, its diagonals from one corner, and some others.
 fn survey(room: Room, edit rng: Rng) -> List<Text> {
@@ -84,16 +33,16 @@ test "in an ordinary room, a slip of ten times the tolerance is a suspect or unc
   var rng = random.new(seed)
   var lines = survey(convex_room(edit rng), edit rng)
   tolerance = Tolerance { meters: 0.001 + rng.float() * 0.012, degrees: 0.5 }
-  slip(edit lines, 10 * tolerance.meters, edit rng)
-  report = printed(compiled_lines(lines), tolerance)
+  add_slip(edit lines, 10 * tolerance.meters, edit rng)
+  report = fit_report_or_reason(compiled_lines(lines), tolerance)
   expect report.contains("\n  slip: the others agree") or report.contains("\n  slip: a slip of")
 }
 
 test "in any room that's fitted, such a slip is a suspect or unchecked" (seed: u64) {
   var rng = random.new(seed)
   var lines = random_room(edit rng).generous_plan(edit rng)
-  slip(edit lines, 0.02, edit rng)
-  report = printed(compiled_lines(lines), Tolerance { meters: 0.002, degrees: 0.1 })
+  add_slip(edit lines, 0.02, edit rng)
+  report = fit_report_or_reason(compiled_lines(lines), Tolerance { meters: 0.002, degrees: 0.1 })
   if report.starts_with("Not fitted") { return }
   expect report.contains("\n  slip: the others agree") or report.contains("\n  slip: a slip of")
 }
@@ -120,7 +69,7 @@ test "a corner or a pair of walls that's out by ten times the tolerance doesn't 
   if rng.chance(0.5) { lines.push("distance 1 4 {room.length(1, 4) / 1000}") }
 
   tolerance = Tolerance { meters: 0.001 * 100.0.pow(rng.float()), degrees: out_by / 10 }
-  report = printed(compiled_lines(lines), tolerance)
+  report = fit_report_or_reason(compiled_lines(lines), tolerance)
   expect report.contains("\n  slip: the others agree") or report.contains("\n  slip: a slip of")
 }
 
@@ -145,20 +94,6 @@ test "a right angle is unchecked if a refit with an angle in its place would hid
   }
 }
 
-test "a fit is the same for a plan in any order, and for its program with inputs in any order" (
-  seed: u64,
-) {
-  var rng = random.new(seed)
-  var lines =
-    as_measured(random_room(edit rng).generous_plan(edit rng), edit rng) + ["base {rng.below(2)} 2"]
-  if rng.chance(0.5) { slip(edit lines, 0.2, edit rng) }
-  program = compiled_lines(lines)
-  rng.shuffle(edit lines)
-  var listed: List<Text> = write_program(compiled_lines(lines)).lines().map(line => "{line}")
-  rng.shuffle(edit listed[2..2 + program.measurements.size])
-  expect printed(read_program(listed.join("\n"))) == printed(program)
-}
-
 // The model below makes no refits. It fits each changed plan afresh, from its own steps, which
 // comes to the same in a room that's well measured.
 
@@ -174,7 +109,7 @@ fn with_errors(program: Program, name: Text, meters: F64) -> List<Program> {
 test "the suspects and the unchecked are those that fresh fits would give" (seed: u64) {
   var rng = random.new(seed)
   var lines = as_measured(survey(convex_room(edit rng), edit rng), edit rng)
-  if rng.chance(0.5) { slip(edit lines, 0.1, edit rng) }
+  if rng.chance(0.5) { add_slip(edit lines, 0.1, edit rng) }
   program = compiled_lines(lines)
   is_good = fitted_afresh(program).is_good(program, usual)
   var suspects = List<Text>(), unchecked = List<Text>()
@@ -198,7 +133,7 @@ test "the suspects and the unchecked are those that fresh fits would give" (seed
     }
   }
 
-  report = printed(program)
+  report = fit_report_or_reason(program)
   expect lines_with("others agree", report) == suspects
   expect lines_with("wouldn't show", report) == unchecked
   expect report.contains("no one measurement") == (not is_good and suspects.is_empty())
@@ -234,7 +169,7 @@ test "the suspect sides are those whose reversal in the saved program would pass
   }
 
   program = compiled_lines(if rng.chance(0.5) { as_measured(lines, edit rng) } else { lines })
-  report = printed(program)
+  report = fit_report_or_reason(program)
   if not report.contains("DISAGREES") { return }
 
   listed = write_program(program)

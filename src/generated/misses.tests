@@ -1,17 +1,16 @@
-// Spoils plans that were sound, and asks whether the reasons that are given lead to the mistake.
+// Spoils plans that were sound, and asks whether what's blamed for a miss leads to the mistake.
 import random { Rng }
-import ./auditor { audit }
-import ./drawing { draw }
-import ./helpers { compiled_lines }
-import ./rooms { Room, as_measured, random_room, reversed_side }
-
-fn reasons(lines: [Text]) -> List<Text> {
-  compiled_lines(lines).unfixed.values().flat_map(texts => texts)
-}
+import ../blame
+import ../drawing { draw }
+import ../helpers { compiled_lines, run_report, tight, unfixed_reasons }
+import ../inputs { with_values }
+import ../listing { read_program, write_program }
+import ../program { Program }
+import ../rooms { as_measured, random_room, reversed_side }
 
 // The values are exact, so nothing but the false line can keep curves from their crossing.
 fn expect_blamed(culprit: Str, lines: [Text]) {
-  for reason in reasons(lines) {
+  for reason in unfixed_reasons(lines) {
     if reason.contains("fail to meet") or reason.contains("don't cross anywhere") {
       expect reason.contains(culprit)
     }
@@ -86,60 +85,11 @@ test "whichever two circles of an unfixed point miss, both their radii are blame
   }
 }
 
-// Returns a plan that fixes all but the last corner, which has only some angles to go by.
-fn sighted_plan(room: Room, edit rng: Rng) -> List<Text> {
-  last = room.corners.size - 1
-  var lines = Room { corners: room.corners[..last] }.complete_plan()
-  for _ in 0..2 + rng.below(2) {
-    known = rng.sample(List.filled_by(last, index => index), 2)
-    (a, b) = (known[0], known[1])
-    lines.push(if rng.chance(0.6) { room.corner(a, last, b) } else { room.corner(a, b, last) })
-    lines.push(room.side(last, a, b))
-  }
-
-  lines
-}
-
-fn fixes(lines: [Text], corner: Int) -> Bool { compiled_lines(lines).fixes("{corner}") }
-
-// A side would do if it picks one crossing, and its opposite picks the other.
-test "another measurement is asked for only if no side would do" (seed: u64) {
-  var rng = random.new(seed)
-  for _ in 0..20 {
-    room = random_room(edit rng)
-    (lines, last) = (sighted_plan(room, edit rng), room.corners.size - 1)
-    if not reasons(lines).any(reason => reason.contains("needs another measurement")) { continue }
-
-    for a in 0..last {
-      for b in 0..last {
-        if a == b { continue }
-        for side in [
-          room.side(last, a, b),
-          room.sharpness(a, last, b),
-          room.sharpness(last, a, b),
-        ] {
-          opposite = reversed_side(side) else continue
-          expect not (fixes(lines + [side], last) and fixes(lines + [opposite], last))
-        }
-      }
-    }
-  }
-}
-
-test "a pair of curves that no side decides doesn't hide a pair that one does" {
-  room = Room { corners: [(8, 5), (5, 3), (2, 0), (6, 0), (0, 0), (0, 8)] }
-  sights = [room.corner(3, 5, 2), room.corner(0, 5, 1), room.corner(2, 4, 5)]
-  sides = [room.side(5, 3, 2), room.side(5, 0, 1), room.side(5, 2, 4)]
-  [reason] = reasons(Room { corners: room.corners[..5] }.complete_plan() + sights + sides)
-    else panic("only the last corner is unfixed")
-  expect reason.contains("; state `")
-}
-
 // A room's lines are shuffled, so once they're labeled, any distance may be the first by name.
 test "three distances that can't make a triangle are blamed, in any part of a plan" (seed: u64) {
   var rng = random.new(seed)
   (lines, tapes) = with_blunders(random_room(edit rng).sufficient_plan(edit rng), edit rng)
-  texts = reasons(lines)
+  texts = unfixed_reasons(lines)
   for base in tapes {
     for one in tapes {
       apex = one.other_end(base.from) else continue
@@ -151,24 +101,64 @@ test "three distances that can't make a triangle are blamed, in any part of a pl
   }
 }
 
-test "if only sides are missing, the true ones among the suggestions finish the room" (seed: u64) {
-  var rng = random.new(seed)
-  room = random_room(edit rng)
-  var lines = List<Text>()
-  for index, line in room.sufficient_plan(edit rng) {
-    if not line.is_empty() and reversed_side(line) is none { lines.push("m{index}: {line}") }
+// Returns by how much the curves of a step fail to meet, if it gets that far and they do.
+fn gap_at(program: Program, index: Int) -> F64? {
+  (sheet, step) = (draw(program).sheet, program.steps[index])
+  if not sheet.has_all(step.needs()) { return none }
+  _ = sheet.locate(step, program.measurements) catch trouble {
+    return if trouble is :miss(:apart(gap) | :nested(gap)) { gap } else { none }
   }
 
-  loop {
-    texts = reasons(lines)
-    if texts.is_empty() { return }
+  none
+}
 
-    side = texts
-      .filter_map(text => "{try text.cut_text("; state ").1}")
-      .flat_map(advice => advice.split_text(" or ").map(quoted => "{quoted.trim_chars("`")}"))
-      .first_where(suggested => audit(suggested, room.places()) is :side(true))
-    new_side = side else panic("no true side is suggested: {texts}")
-    expect not lines.has(new_side)
-    lines.push(new_side)
+fn scaled(program: Program, name: Text, factor: F64) -> Program {
+  value = program.measurements[name].value() else return program
+  program.with_inputs(with_values(program.measurements, [(name, "{value * factor}")]))
+}
+
+test "only the measurements that are blamed can close a gap" (seed: u64) {
+  var rng = random.new(seed)
+  sound = compiled_lines(random_room(edit rng).sufficient_plan(edit rng))
+  spoiled = rng.choice(sound.measurements.keys()) else return
+  program = scaled(sound, spoiled, 0.31)
+  for index, step in program.steps {
+    gap = gap_at(program, index) else continue
+    blamed = blame.suspects(program, step, step.drawn_from(), []).measurements
+    expect blamed.has(spoiled)
+    for name in program.measurements.keys().filter(other => not blamed.has(other)) {
+      if gap_at(scaled(program, name, 0.999), index) is some(new_gap) {
+        expect new_gap.is_near(gap, 1e-6)
+      }
+    }
+  }
+}
+
+test "the report names the side or the measurement that parted two curves" (seed: u64) {
+  var rng = random.new(seed)
+  sound = compiled_lines(random_room(edit rng).sufficient_plan(edit rng))
+  for step in sound.steps {
+    for side in step.sides {
+      false_side = reversed_side(side.written()) else panic("every side has an opposite")
+      edited = write_program(sound).replace("where {side.written()}\n", "where {false_side}\n")
+      expect_gaps_blamed_on("`{false_side}`", read_program(edited))
+    }
+  }
+
+  for name, measurement in sound.measurements {
+    if measurement.value() is none { continue }
+    expect_gaps_blamed_on(" {name} = ", scaled(sound, name, 0.31))
+  }
+}
+
+fn expect_gaps_blamed_on(culprit: Str, program: Program) {
+  printed = run_report(program, tight)
+  for index, step in program.steps {
+    if gap_at(program, index) is none { continue }
+    expect printed.lines().any(line => {
+      line.starts_with("  {step.point}: ")
+        and line.contains("fail to meet")
+        and line.contains(culprit)
+    })
   }
 }

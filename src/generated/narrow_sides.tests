@@ -1,21 +1,21 @@
 // Tries the rules on narrow sides, on rooms with corners that are nearly straight or nearly square.
 import random
 import vectors { vec2 }
-import ./auditor { is_narrow }
-import ./drawing { draw }
-import ./explain { telling_side }
-import ./geometry { Vec, distance }
-import ./helpers { compiled, compiled_lines }
-import ./plan { Plan, read_plan }
-import ./program { Start }
-import ./rooms { Room, as_measured, crooked_room }
-import ./sheet { Sheet }
-import ./side { Side, is_decisive }
-import ./step { Step }
-import ./strain { reach }
-import ./survey { Survey }
-import ./listing { read_program, write_program }
-import ./measurement { Wall }
+import ../auditor { is_narrow }
+import ../drawing { draw }
+import ../explain { telling_side }
+import ../geometry { Vec, distance }
+import ../helpers { compiled, compiled_lines }
+import ../listing { read_program, write_program }
+import ../measurement { Wall }
+import ../plan { Plan, read_plan }
+import ../program { Start }
+import ../rooms { Room, as_measured, crooked_room }
+import ../sheet { Sheet }
+import ../side { Side, is_decisive }
+import ../step { Step }
+import ../strain { reach }
+import ../survey { Survey }
 
 test "errors of 3 mm never send a point to its other crossing" (seed: u64) {
   var rng = random.new(seed)

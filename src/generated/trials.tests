@@ -1,14 +1,14 @@
 // Holds a report's lines on moves up to a slow model, which gives each trial to the saved program
 // as `--set` would, and draws it in full.
 import random { Rng }
-import ./drawing { draw }
-import ./geometry { Vec, distance }
-import ./helpers { compiled_lines, lines_with, run_report }
-import ./inputs { with_values }
-import ./listing { read_program, write_program }
-import ./measurement { Wall }
-import ./program { Program }
-import ./rooms { as_measured, random_room }
+import ../drawing { draw }
+import ../geometry { Vec, distance }
+import ../helpers { compiled_lines, lines_with, run_report }
+import ../inputs { with_values }
+import ../listing { read_program, write_program }
+import ../measurement { Wall }
+import ../program { Program }
+import ../rooms { as_measured, random_room }
 
 data Trial { name: Text, error: Text, places: Map<Text, Vec> }
 
