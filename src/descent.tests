@@ -7,7 +7,7 @@ import ./rooms { convex_room }
 fn descended(lines: [Text], start: Places) -> Places {
   measurements = read_plan(lines.join("\n")).measurements
   points = start.keys()
-  strain = Strain(measurements, usual, points, start.values())
+  strain = Strain(measurements, usual, start)
   places = descend(strain, start.values())
   Map.of_pairs(List.filled_by(points.size, index => (points[index], places[index])))
 }

@@ -1,7 +1,7 @@
 // Runs a program on its inputs, and compares the result with every measurement.
 import ./explain
 import ./geometry { Vec, angle_between, angle_between_lines, distance }
-import ./measurement { Comparison, Measurement, Measurements, Point, Wall, misalignment }
+import ./measurement { Comparison, Measurement, Measurements, Point, Unit, Wall, misalignment }
 import ./program { Program, Start, Unfixed, is_fixed_by }
 import ./sheet { Sheet }
 import ./step { Step }
@@ -130,6 +130,18 @@ spec fn keeps_sides(sheet: Sheet, steps: [Step]) -> Bool {
 
 pub data Tolerance { meters: F64, degrees: F64 }
 
+// A difference of exactly the tolerance passes, even if it came out a hair over in floats.
+const hair = 1e-7
+
+pub fn Tolerance.allows(self, difference: F64, unit: Unit) -> Bool {
+  allowed = match unit {
+    :meters => @meters
+    :degrees => @degrees
+  }
+
+  difference.abs() <= allowed + hair
+}
+
 pub type Finding =
   | compared(Comparison)
   | missing_point(Point)
@@ -151,9 +163,6 @@ pub fn Drawing.examine(self, measurement: Measurement) -> Finding {
   :compared(measurement.compare(points.map(point => @sheet.at(point))))
 }
 
-// A difference of exactly the tolerance passes, even if it came out a hair over in floats.
-const hair = 1e-7
-
 pub fn Finding.is_within(self, tolerance: Tolerance) -> Bool {
   // A finding passes exactly when it's off by no more than the tolerance for its own unit.
   claim result
@@ -163,12 +172,7 @@ pub fn Finding.is_within(self, tolerance: Tolerance) -> Bool {
     })
 
   :compared(comparison) = self else return false
-  allowed = match comparison.unit {
-    :meters => tolerance.meters
-    :degrees => tolerance.degrees
-  }
-
-  comparison.difference().abs() <= allowed + hair
+  tolerance.allows(comparison.difference(), comparison.unit)
 }
 
 // The used measurements are compared too. One can lend its direction to a step while its own points

@@ -4,12 +4,12 @@ import ./compiler { compile }
 import ./descent { descend }
 import ./drawing { Drawing, Tolerance, draw }
 import ./geometry { Vec }
-import ./measurement { Measurements, Point }
+import ./measurement { Point }
 import ./plan { Plan }
 import ./program { Program }
 import ./sheet { Sheet }
 import ./side { Side, is_decisive }
-import ./strain { Strain, Twist }
+import ./strain { Strain }
 
 pub type NoFit = unfixed | touching(Point) | against(Side)
 
@@ -24,38 +24,35 @@ pub fn fit(program: Program, drawn: Drawing, tolerance: Tolerance) -> Drawing {
     drawn.unfixed.is_empty()
       and drawn.touching.is_empty()
       and result.unfixed.is_empty()
-      and is_settled(result.sheet, drawn.sheet, program.measurements, tolerance, none)
+      and is_settled(
+        result.sheet,
+        drawn.sheet,
+        Strain(program.measurements, tolerance, drawn.sheet.places),
+      )
       and keeps_all_sides(result.sheet, program)
   }
 
   if not drawn.unfixed.is_empty() { fail NoFit.unfixed }
   if drawn.touching.first() is some(point) { fail NoFit.touching(point) }
 
-  sheet = settle(drawn.sheet, program.measurements, tolerance, none)
+  sheet = settle(drawn.sheet, Strain(program.measurements, tolerance, drawn.sheet.places))
   if broken_side(program, drawn.sheet, sheet) is some(side) { fail NoFit.against(side) }
   Drawing.of(sheet)
 }
 
-// Fits again from a fitted drawing, with other measurements or a twist. Returns none if that loses
-// a side.
-pub fn refit(
-  program: Program,
-  fitted: Drawing,
-  measurements: Measurements,
-  tolerance: Tolerance,
-  twist: Twist? = none,
-) -> Drawing? {
+// Fits again from a fitted drawing, under another strain that starts from its places. Returns none
+// if that loses a side.
+pub fn refit(program: Program, fitted: Drawing, strain: Strain) -> Drawing? {
   claim if result is some(drawing) { keeps_all_sides(drawing.sheet, program) }
 
-  sheet = settle(fitted.sheet, measurements, tolerance, twist)
+  sheet = settle(fitted.sheet, strain)
   if broken_side(program, fitted.sheet, sheet) is none { Drawing.of(sheet) } else { none }
 }
 
-fn settle(sheet: Sheet, measurements: Measurements, tolerance: Tolerance, twist: Twist?) -> Sheet {
-  claim is_settled(result, sheet, measurements, tolerance, twist)
+fn settle(sheet: Sheet, strain: Strain) -> Sheet {
+  claim is_settled(result, sheet, strain)
 
   start = sheet.places.values()
-  strain = Strain(measurements, tolerance, sheet.places.keys(), start, twist)
   moved = sheet.moved_to(seen_from_start(descend(strain, start)))
 
   // If there was nothing to gain, rounding may have made it a hair worse.
@@ -87,14 +84,7 @@ fn margin(side: Side, sheet: Sheet) -> F64 {
   side.kind.margin(sheet.at(side.first), sheet.at(side.second), sheet.at(side.third))
 }
 
-spec fn is_settled(
-  after: Sheet,
-  before: Sheet,
-  measurements: Measurements,
-  tolerance: Tolerance,
-  twist: Twist?,
-) -> Bool {
-  strain = Strain(measurements, tolerance, before.places.keys(), before.places.values(), twist)
+spec fn is_settled(after: Sheet, before: Sheet, strain: Strain) -> Bool {
   (every point: Point { after.has(point) == before.has(point) })
     and not strain.total(after.places.values()) > strain.total(before.places.values())
 }

@@ -1,6 +1,7 @@
 // Gives measurements other values.
 import unicode
 import ./measurement { Measurement, Measurements }
+import ./program { Program }
 import ./syntax { Mistake, read_angle, read_length }
 
 // Each of `values` is a measurement's name and its new value, as they were typed. If a name
@@ -22,6 +23,14 @@ pub fn with_values(measurements: Measurements, values: [(Text, Text)]) -> Measur
   }
 
   changed
+}
+
+// Returns a saved program with other values, as `--set` gives them.
+pub fn program_with(program: Program, values: [(Text, Text)]) -> Program {
+  measurements = with_values(program.measurements, values)
+  program.with_inputs(measurements) catch _ {
+    panic("a new value doesn't change what a measurement is of")
+  }
 }
 
 pub fn with_value(name: Str, measurement: Measurement, value: Str) -> Measurement {

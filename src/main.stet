@@ -5,12 +5,11 @@ import ./compiler { NoDistance }
 import ./drawing { Tolerance }
 import ./inputs
 import ./listing
-import ./measurement { Measurements }
 import ./outcome { Method, Outcome, would_pass }
 import ./plan { Plan }
 import ./program { Program }
 import ./report { Format, Printout }
-import ./syntax { BadLine }
+import ./syntax { BadLine, Mistake }
 
 // Turns the measurements of a floor plan into constructions with lines and circles.
 type Command =
@@ -172,7 +171,8 @@ fn load(file: Path?, values: [(Text, Text)]) -> Program {
   if listing.is_program(text) { return saved_program(text, values) }
 
   parsed = read_plan(text)
-  compiler.compile(Plan { ..parsed, measurements: with_values(parsed.measurements, values) })
+  measurements = inputs.with_values(parsed.measurements, values) catch e { fail bad_value(e) }
+  compiler.compile(Plan { ..parsed, measurements })
 }
 
 fn saved_program(text: Str, values: [(Text, Text)]) -> Program {
@@ -184,16 +184,7 @@ fn saved_program(text: Str, values: [(Text, Text)]) -> Program {
     )
   }
 
-  measurements = with_values(saved.measurements, values)
-  saved.with_inputs(measurements) catch _ {
-    panic("a new value doesn't change what a measurement is of")
-  }
-}
-
-fn with_values(measurements: Measurements, values: [(Text, Text)]) -> Measurements {
-  inputs.with_values(measurements, values) catch e {
-    fail Stop { exit: :bad_input, message: "--set: {e.message}" }
-  }
+  inputs.program_with(saved, values) catch e { fail bad_value(e) }
 }
 
 fn read_plan(text: Str) -> Plan {
@@ -204,6 +195,10 @@ fn read_plan(text: Str) -> Plan {
 
 fn bad_line(line: BadLine) -> Stop {
   Stop { exit: :bad_input, message: "line {line.number}: {line.message}" }
+}
+
+fn bad_value(mistake: Mistake) -> Stop {
+  Stop { exit: :bad_input, message: "--set: {mistake.message}" }
 }
 
 fn read_text(file: Path?) -> Text {

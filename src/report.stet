@@ -201,9 +201,9 @@ fn shallow_lines(drawing: Drawing) -> List<Text> {
 
 fn move_lines(moves: Map<Point, Move>) -> List<Text> {
   moves.keys().sorted().map(point => {
-    move = moves[point]
-    slip = "{move.slip.amount}{move.slip.unit.symbol}"
-    "{point}: {slip} in {move.name} moves it by {Unit.meters.show(move.meters)}"
+    Move { error, meters } = moves[point]
+    size = "{error.amount}{error.unit.symbol}"
+    "{point}: {size} in {error.name} moves it by {Unit.meters.show(meters)}"
   })
 }
 
@@ -277,8 +277,8 @@ fn suspects(program: Program, fitted: Drawing, tolerance: Tolerance) -> Text {
 }
 
 fn unchecked(program: Program, fitted: Drawing, tolerance: Tolerance) -> Text {
-  lines = slips.unchecked(program, fitted, tolerance).map(((name, slip)) => {
-    "{name}: a slip of {slip.unit.show(slip.amount)} wouldn't show"
+  lines = slips.unchecked(program, fitted, tolerance).map(slip => {
+    "{slip.name}: a slip of {slip.unit.show(slip.amount)} wouldn't show"
   })
 
   section("Unchecked", lines)

@@ -1,21 +1,19 @@
 // Finds the points that a small error in one measurement would move far. It goes by trials, each of
 // which follows a program's steps, or fits again, with one value a little more or less.
+import ./deviation { Deviation }
 import ./drawing { Drawing, Tolerance, redraw }
 import ./fitting { refit }
 import ./geometry { Vec, distance, rounding }
-import ./inputs
 import ./measurement { Measurement, Measurements, Point, Unit, Wall }
 import ./program { Program }
 import ./sheet { Sheet }
+import ./strain { Strain }
 
 // A move of up to this many meters isn't worth a warning.
 const harmless_meters = 0.1
 
-// How far off a distance or an angle is taken to be.
-pub data Slip { amount: F64, unit: Unit }
-
-// A slip in the measurement `name` moves a point by `meters`.
-pub data Move { name: Text, slip: Slip, meters: F64 }
+// A small error in one measurement, whichever way it is, moves a point by `meters`.
+pub data Move { error: Deviation, meters: F64 }
 
 // Returns the largest move of each point that some trial moves far. `places` has the coordinates
 // that are taken from `base`, or the sheet's own if that's none.
@@ -35,7 +33,8 @@ pub fn largest_fitted_moves(
   base: Wall?,
 ) -> Map<Point, Move> {
   moves_by(program, program.measurements.keys(), places, changed => {
-    coordinates((try refit(program, fitted, changed, tolerance)).sheet, base)
+    refitted = try refit(program, fitted, Strain(changed, tolerance, fitted.sheet.places))
+    coordinates(refitted.sheet, base)
   })
 }
 
@@ -49,14 +48,14 @@ fn moves_by(
   var measurements = copy program.measurements, moves = Map<Point, Move>()
   for name in names.sorted() {
     stated = program.measurements[name]
-    slip = slip_of(stated) else continue
-    for trial in trials(name, stated, slip) {
-      measurements[name] = trial
+    error = small_error_in(name, stated) else continue
+    for trial in error.either_way() {
+      measurements[name] = trial.applied_to(stated) else continue
       moved = places_with(measurements) else continue
       for point, place in places {
         meters = distance(place, moved.get(point) else continue)
         if is_far(meters) and (moves.get(point) is not some(largest) or largest.is_under(meters)) {
-          moves[point] = Move { name, slip, meters }
+          moves[point] = Move { error, meters }
         }
       }
     }
@@ -67,20 +66,12 @@ fn moves_by(
   moves
 }
 
-fn slip_of(measurement: Measurement) -> Slip? {
+fn small_error_in(name: Text, measurement: Measurement) -> Deviation? {
   match measurement {
-    :distance(_, _, _) => Slip { amount: 0.01, unit: :meters }
-    :angle(_, _, _, _) => Slip { amount: 0.1, unit: :degrees }
+    :distance(_, _, _) => Deviation { name, amount: 0.01, unit: :meters }
+    :angle(_, _, _, _) => Deviation { name, amount: 0.1, unit: :degrees }
     :right_angle(_, _, _) | :parallel(_, _) | :perpendicular(_, _) | :aligned(_) => none
   }
-}
-
-// Each value is typed as it would be for `--set`, so that just the same ones are refused.
-pub fn trials(name: Str, stated: Measurement, slip: Slip) -> List<Measurement> {
-  value = stated.value() else panic("only a measurement that has a value can slip")
-  [value + slip.amount, value - slip.amount].filter_map(tried => {
-    inputs.with_value(name, stated, tried.without_exponent()) catch _ { return none }
-  })
 }
 
 fn coordinates(take sheet: Sheet, base: Wall?) -> Map<Point, Vec>? {

@@ -1,14 +1,14 @@
 // Says what to measure again, by fitting again with one measurement left out or wrong, or one side.
 import parallel
+import ./deviation { Deviation }
 import ./drawing { Drawing, Finding, Tolerance }
 import ./fitting { refit }
-import ./inputs { with_value }
-import ./measurement { Comparison, Measurement, Measurements }
+import ./inputs
+import ./measurement { Measurement, Measurements }
 import ./outcome { would_pass }
 import ./program { Program }
-import ./sensitivity { Slip, trials }
 import ./side { Side }
-import ./strain { Twist }
+import ./strain { Strain }
 
 // A slip that ought to show is this many times the tolerance.
 const slip_factor = 10.0
@@ -22,7 +22,7 @@ pub data Suspect { name: Text, finding: Finding }
 pub fn suspects(program: Program, fitted: Drawing, tolerance: Tolerance) -> List<Suspect> {
   program.measurements.keys().sorted().filter_map(name => {
     others = program.measurements.filter((other, _) => other != name)
-    drawing = try refit(program, fitted, others, tolerance)
+    drawing = try refit(program, fitted, Strain(others, tolerance, fitted.sheet.places))
     if not all_agree(drawing, others, tolerance) { return none }
     Suspect { name, finding: drawing.examine(program.measurements[name]) }
   })
@@ -37,100 +37,102 @@ pub fn suspect_sides(program: Program, tolerance: Tolerance) -> List<Side> {
   sides.filter_map(found => found)
 }
 
-// Returns each measurement that could have slipped without showing, by name, and that slip.
-pub fn unchecked(program: Program, fitted: Drawing, tolerance: Tolerance) -> List<(Text, Slip)> {
-  names = program.measurements.keys().sorted()
-  slips = parallel.map(names, name => hidden_slip(program, fitted, name, tolerance))
+// Returns the slip of each measurement that could have slipped without showing, by name.
+pub fn unchecked(program: Program, fitted: Drawing, tolerance: Tolerance) -> List<Deviation> {
+  slips = parallel.map(program.measurements.keys().sorted(), name => {
+    slip = try slip_in(name, program.measurements[name], tolerance)
+    if could_hide(slip, program, fitted, tolerance) { some(slip) } else { none }
+  })
+
   slips.filter_map(found => found)
 }
 
-fn hidden_slip(
-  program: Program,
-  fitted: Drawing,
-  name: Text,
-  tolerance: Tolerance,
-) -> (Text, Slip)? {
-  stated = program.measurements[name]
-  slip = try slip_of(stated, tolerance)
-  is_hidden = if stated.value() is none {
-    slip.amount < 90 and [slip.amount, -slip.amount].any(degrees => {
-      hides_twist(program, fitted, Twist { name, degrees }, tolerance)
-    })
-  } else {
-    // The steps may lead to a drawing that no refit reaches, and the other way round.
-    tried = trials(name, stated, slip)
-    tried.any(trial => hides_value(program, fitted, name, trial, tolerance))
-      or tried.any(trial => would_pass(with_input(program, name, trial), tolerance))
-  }
-
-  if is_hidden { (name, slip) } else { none }
-}
-
-fn with_input(program: Program, name: Text, trial: Measurement) -> Program {
-  var measurements = copy program.measurements
-  measurements[name] = trial
-  program.with_inputs(measurements) catch _ {
-    panic("a new value doesn't change what a measurement is of")
-  }
-}
-
-fn hides_value(
-  program: Program,
-  fitted: Drawing,
-  name: Text,
-  trial: Measurement,
-  tolerance: Tolerance,
-) -> Bool {
-  (some(from), some(to)) =
-    (program.measurements[name].value(), trial.value()) else panic("only a value can be set")
-  var measurements = copy program.measurements
-  drawing = refit_with_slip(fitted, (start, to_come) => {
-    value = to + (from - to) * to_come
-    measurements[name] = with_value(name, trial, value.without_exponent()) catch _ {
-      panic("it's between two values that were taken")
+fn slip_in(name: Text, measurement: Measurement, tolerance: Tolerance) -> Deviation? {
+  match measurement {
+    :distance(_, _, _) => Deviation { name, amount: slip_factor * tolerance.meters, unit: :meters }
+    :angle(_, _, _, _) | :right_angle(_, _, _) | :parallel(_, _) | :perpendicular(_, _) => {
+      Deviation { name, amount: slip_factor * tolerance.degrees, unit: :degrees }
     }
-
-    refit(program, start, measurements, tolerance)
-  }) else return false
-
-  all_agree(drawing, measurements, tolerance)
+    :aligned(_) => none
+  }
 }
 
-fn hides_twist(program: Program, fitted: Drawing, twist: Twist, tolerance: Tolerance) -> Bool {
-  drawing = refit_with_slip(fitted, (start, to_come) => {
-    so_far = Twist { ..twist, degrees: twist.degrees * (1 - to_come) }
-    refit(program, start, program.measurements, tolerance, so_far)
-  }) else return false
-
-  // The one that's twisted agrees if it's off by about as much as the twist.
-  :compared(found) = drawing.examine(program.measurements[twist.name]) else return false
-  off_by = Comparison { ..found, stated: twist.degrees.abs(), drawn: found.difference().abs() }
-  Finding.compared(off_by).is_within(tolerance)
-    and all_agree(drawing, program.measurements.filter((name, _) => name != twist.name), tolerance)
+// The steps may lead to a drawing that no refit reaches, and the other way round.
+fn could_hide(slip: Deviation, program: Program, fitted: Drawing, tolerance: Tolerance) -> Bool {
+  ways = slip.either_way().filter(way => is_possible(way, program.measurements[slip.name]))
+  ways.any(way => refit_hides(way, program, fitted, tolerance))
+    or ways.any(way => fresh_fit_hides(way, program, tolerance))
 }
 
-// `refit_from` refits a drawing with a slip, but for the share of it that's still to come.
-// A slip can swing a drawing so hard that a thin triangle folds on the way, though it needn't. The
-// measurement would then seem to be checked. So the second try brings it in a little at a time.
-fn refit_with_slip(fitted: Drawing, refit_from: fn(Drawing, F64) -> Drawing?) -> Drawing? {
-  if refit_from(fitted, 0) is some(at_once) { return at_once }
+// A new value has to be one that `--set` would take, and a turn has to be less than a right angle.
+fn is_possible(slip: Deviation, stated: Measurement) -> Bool {
+  if stated.value() is none { slip.amount.abs() < 90 } else { slip.applied_to(stated) is not none }
+}
 
+// Only a value can be given to the steps.
+fn fresh_fit_hides(slip: Deviation, program: Program, tolerance: Tolerance) -> Bool {
+  stated = program.measurements[slip.name]
+  if stated.value() is none { return false }
+
+  slipped = inputs.program_with(program, [(slip.name, slip.typed_value(stated))]) catch _ {
+    panic("`--set` takes a slip that's possible")
+  }
+
+  would_pass(slipped, tolerance)
+}
+
+fn refit_hides(slip: Deviation, program: Program, fitted: Drawing, tolerance: Tolerance) -> Bool {
+  // A slip can swing a drawing so hard that a thin triangle folds on the way, though it needn't.
+  // The measurement would then seem to be checked. So the second try brings it in a little at a
+  // time.
+  drawing = refit_in_stages(1, slip, program, fitted, tolerance)
+    else refit_in_stages(gentle_stages, slip, program, fitted, tolerance)
+    else return false
+
+  program.measurements.all((name, measurement) => {
+    if name == slip.name {
+      agrees_with_slip(drawing, measurement, slip, tolerance)
+    } else {
+      drawing.examine(measurement).is_within(tolerance)
+    }
+  })
+}
+
+// Each stage starts where the one before it ended, with an equal share more of the slip.
+fn refit_in_stages(
+  stages: Int,
+  slip: Deviation,
+  program: Program,
+  fitted: Drawing,
+  tolerance: Tolerance,
+) -> Drawing? {
   var drawing = copy fitted
-  for left in reverse 0..gentle_stages {
-    drawing = try refit_from(drawing, F64(left) / F64(gentle_stages))
+  for stage in 1..=stages {
+    so_far = Deviation { ..slip, amount: slip.amount * (F64(stage) / F64(stages)) }
+    var strain = Strain(program.measurements, tolerance, drawing.sheet.places)
+    strain.suppose(so_far, program.measurements[slip.name])
+    drawing = try refit(program, drawing, strain)
   }
 
   drawing
 }
 
-fn slip_of(measurement: Measurement, tolerance: Tolerance) -> Slip? {
-  match measurement {
-    :distance(_, _, _) => Slip { amount: slip_factor * tolerance.meters, unit: :meters }
-    :angle(_, _, _, _) | :right_angle(_, _, _) | :parallel(_, _) | :perpendicular(_, _) => {
-      Slip { amount: slip_factor * tolerance.degrees, unit: :degrees }
-    }
-    :aligned(_) => none
+fn agrees_with_slip(
+  drawing: Drawing,
+  stated: Measurement,
+  slip: Deviation,
+  tolerance: Tolerance,
+) -> Bool {
+  :compared(found) = drawing.examine(stated) else return false
+
+  // Walls are compared without regard to which way they're turned, so only a turn's size counts.
+  left_over = if stated.value() is none {
+    found.difference().abs() - slip.amount.abs()
+  } else {
+    found.drawn - (found.stated + slip.amount)
   }
+
+  tolerance.allows(left_over, found.unit)
 }
 
 fn all_agree(drawing: Drawing, measurements: Measurements, tolerance: Tolerance) -> Bool {

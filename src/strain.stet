@@ -1,6 +1,7 @@
 // A drawing's strain is the sum of the squares of how far its measurements are off, each divided by
 // its tolerance. It's worked out very often, so points go by their positions in a list of places.
 import vectors { vec2 }
+import ./deviation { Deviation }
 import ./drawing { Tolerance }
 import ./geometry { Vec, rounding }
 import ./measurement { Measurement, Measurements, Point, opening }
@@ -19,30 +20,26 @@ type Kind =
 // One of the squares in the sum. Its arrows have no direction unless they're longer than `speck`.
 pub type Term { kind: Kind, first: Arrow, second: Arrow, stated: F64, weight: F64, speck: F64 }
 
-pub data Strain { terms: List<Term> }
+// `names` has the measurement that each of the terms comes from.
+pub data Strain { terms: List<Term>, names: List<Text> }
 
-// Takes the right angle, parallel or perpendicular `name` to be turned by that many degrees.
-pub data Twist { name: Text, degrees: F64 }
-
-// `places` has the place that each of `points` starts from.
+// `start` has the place that each point starts from, and gives the points their positions.
 pub fn Strain.new(
   measurements: Measurements,
   tolerance: Tolerance,
-  points: [Point],
-  places: [Vec],
-  twist: Twist? = none,
+  start: Map<Point, Vec>,
 ) -> Strain {
-  positions = Map.of_pairs(List.filled_by(points.size, index => (points[index], index)))
+  places = start.values()
   speck = rounding * reach(places)
-  var terms = List<Term>()
+  var terms = List<Term>(), names = List<Text>()
 
   // A sum of floats depends on its order, and a program's inputs may have been rearranged.
   for name in measurements.keys().sorted() {
     measurement = measurements[name]
-    ends = measurement.points().map(point => positions[point])
-    for (kind, first, second, stated) in parts(measurement, ends) {
-      var term = Term { kind, first, second, stated, weight: 1, speck }
-      if twist is some(turn) and turn.name == name { term.stated += turn.degrees }
+    ends =
+      measurement.points().map(point => start.position(point) else panic("every point is drawn"))
+    for (kind, first, second) in parts(measurement, ends) {
+      var term = Term { kind, first, second, stated: target(measurement), weight: 1, speck }
 
       // If an angle could lose its direction, a descent might shed its strain in that way.
       if kind != :length and term.measure(first.on(places), second.on(places)) is not none {
@@ -50,6 +47,7 @@ pub fn Strain.new(
       }
 
       terms.push(term)
+      names.push(name)
     }
   }
 
@@ -57,18 +55,34 @@ pub fn Strain.new(
   // the unit of strain, and not which of two drawings has more.
   smallest = terms.map(term => term.kind.allowed(tolerance)).min_by(allowed => allowed) else 1.0
   for edit term in terms { term.weight = smallest / term.kind.allowed(tolerance) }
-  Strain { terms }
+  Strain { terms, names }
 }
 
-fn parts(measurement: Measurement, ends: [Int]) -> List<(Kind, Arrow, Arrow, F64)> {
+// Takes the measurement `stated` to be off by a deviation. It has one term, as it's no alignment.
+pub fn Strain.suppose(edit self, deviation: Deviation, stated: Measurement) {
+  index = @names.find(deviation.name) else panic("a deviation is of one of the measurements")
+  @terms[index].stated = target(stated, deviation.amount)
+}
+
+// Returns the drawn value at which a measurement has no strain, if it's `off_by` more than it
+// states.
+fn target(measurement: Measurement, off_by: F64 = 0) -> F64 {
   match measurement {
-    :distance(_, _, length) => [(:length, arrow(ends, 0, 1), arrow(ends, 0, 1), length)]
-    :angle(_, _, _, degrees) => [(:corner, arrow(ends, 1, 0), arrow(ends, 1, 2), opening(degrees))]
-    :right_angle(_, _, _) => [(:corner, arrow(ends, 1, 0), arrow(ends, 1, 2), 90)]
-    :perpendicular(_, _) => [(:corner, arrow(ends, 0, 1), arrow(ends, 2, 3), 90)]
-    :parallel(_, _) => [(:slant, arrow(ends, 0, 1), arrow(ends, 2, 3), 0)]
+    :distance(_, _, length) => length + off_by
+    :angle(_, _, _, degrees) => opening(degrees + off_by)
+    :right_angle(_, _, _) | :perpendicular(_, _) => 90 + off_by
+    :parallel(_, _) | :aligned(_) => off_by
+  }
+}
+
+fn parts(measurement: Measurement, ends: [Int]) -> List<(Kind, Arrow, Arrow)> {
+  match measurement {
+    :distance(_, _, _) => [(:length, arrow(ends, 0, 1), arrow(ends, 0, 1))]
+    :angle(_, _, _, _) | :right_angle(_, _, _) => [(:corner, arrow(ends, 1, 0), arrow(ends, 1, 2))]
+    :perpendicular(_, _) => [(:corner, arrow(ends, 0, 1), arrow(ends, 2, 3))]
+    :parallel(_, _) => [(:slant, arrow(ends, 0, 1), arrow(ends, 2, 3))]
     :aligned(_) => List.filled_by(ends.size - 2, inner => {
-      (Kind.offset, arrow(ends, 0, ends.size - 1), arrow(ends, 0, inner + 1), 0.0)
+      (Kind.offset, arrow(ends, 0, ends.size - 1), arrow(ends, 0, inner + 1))
     })
   }
 }

@@ -7,7 +7,7 @@ import ./rooms { random_room }
 const loose = Tolerance { meters: 1, degrees: 4 }
 
 fn strain_on(lines: [Text], places: Places, tolerance: Tolerance = loose) -> Strain {
-  Strain(read_plan(lines.join("\n")).measurements, tolerance, places.keys(), places.values())
+  Strain(read_plan(lines.join("\n")).measurements, tolerance, places)
 }
 
 // Returns a plan, and a drawing that has nothing to do with it.

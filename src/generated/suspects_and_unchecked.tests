@@ -13,6 +13,7 @@ import ../outcome { would_pass }
 import ../program { Program }
 import ../rooms { Room, add_slip, as_measured, convex_room, random_room, reversed_side, whole }
 import ../slips { unchecked }
+import ../strain { Strain }
 
 // Returns every wall and side of a convex room, its diagonals from one corner, and some others.
 fn survey(room: Room, edit rng: Rng) -> List<Text> {
@@ -80,13 +81,14 @@ test "a right angle is unchecked if a refit with an angle in its place would hid
   program = compiled_lines(as_measured(random_room(edit rng).generous_plan(edit rng), edit rng))
   (drawn, tolerance) = (draw(program), any_tolerance(edit rng))
   fitted = fit(program, drawn, tolerance) catch _ { return }
-  listed = unchecked(program, fitted, tolerance).map(((name, _)) => name)
+  listed = unchecked(program, fitted, tolerance).map(slip => slip.name)
   for name, measurement in program.measurements {
     :right_angle(from, corner, to) = measurement else continue
     is_hidden = [-10.0, 10.0].any(factor => {
       var turned = copy program.measurements
       turned[name] = :angle(from, corner, to, 90 + factor * tolerance.degrees)
-      drawing = refit(program, fitted, turned, tolerance) else return false
+      drawing =
+        refit(program, fitted, Strain(turned, tolerance, fitted.sheet.places)) else return false
       turned.all((_, each_one) => drawing.examine(each_one).is_within(tolerance))
     })
 
