@@ -1,5 +1,5 @@
 // Traces a step that fails back to the measurements responsible.
-import ./measurement { Measurement, Point }
+import ./measurement { Measurements, Point }
 import ./program { Program }
 import ./side { Side }
 import ./step { Step }
@@ -49,18 +49,21 @@ pub fn suspects(program: Program, step: Step, points: [Point], stated: [Side]) -
 
   if figure.size > 1 { names.add(program.start.by) }
   measurements = names.keys()
-  sides.extend(openings(measurements.map(name => program.measurements[name]), stated))
+  sides.extend(sides_that_open(measurements, program.measurements, stated))
   Suspects { measurements, sides: sides.keys() }
 }
 
-// Returns the sides that say which way the angles among `measurements` open. One of them turns a
-// line even before its own three points are fixed, so it needn't be among the sides of a step.
-fn openings(measurements: [Measurement], sides: [Side]) -> List<Side> {
-  angles = measurements.filter(measurement => measurement is :angle(_, _, _, _))
+// Returns the sides that say which way the angles among `names` open. One of them turns a line even
+// before its own three points are fixed, so it needn't be among the sides of a step.
+fn sides_that_open(names: [Text], measurements: Measurements, sides: [Side]) -> List<Side> {
+  // There may be thousands of each, so a side is tried only on an angle that has the same points.
+  angles = names.filter(name => measurements[name] is :angle(_, _, _, _))
   if angles.is_empty() { return [] }
 
-  corners = Set.of(angles.map(angle => angle.points().sorted()))
-  sides.filter(side => side.kind is :left | :right and corners.has(side.points().sorted()))
+  by_points = Map.of(angles, name => (measurements[name].points().sorted(), name))
+  sides.filter(side => {
+    by_points.get(side.points().sorted()) is some(name) and side.opens(measurements[name])
+  })
 }
 
 fn radius_from(step: Step, point: Point) -> Text? {

@@ -1,6 +1,5 @@
 // Names the points that the compiler couldn't fix, and says what's in the way of each.
 import ./blame { Suspects }
-import ./directions { way_of_angle }
 import ./explain
 import ./measurement { Point }
 import ./plan { Plan }
@@ -61,7 +60,7 @@ pub fn Diagnosis.unfixed(self, plan: Plan) -> Unfixed {
 
   for name, measurement in plan.measurements {
     :angle(from, corner, to, _) = measurement else continue
-    if way_of_angle(from, corner, to, plan.sides) is not none { continue }
+    if plan.sides.any(side => side.opens(measurement)) { continue }
     for point in measurement.points() {
       edit reasons = unfixed.get(point) else continue
       reasons.push(

@@ -3,7 +3,6 @@
 import ./measurement { Point, Wall }
 import ./plan { Plan }
 import ./sheet { Sheet }
-import ./side { Side }
 import ./step { Curve, Turn, Way }
 
 // A wall, or all the points of an alignment.
@@ -27,7 +26,8 @@ pub fn Directions.new(plan: Plan) -> Directions {
     match measurement {
       :distance(_, _, _) => {}
       :angle(from, corner, to, _) => {
-        way = way_of_angle(from, corner, to, plan.sides) else continue
+        side = plan.sides.first_where(stated => stated.opens(measurement)) else continue
+        way: Way = if side.opens_leftward(measurement) == true { :left } else { :right }
         directions.add_corner(from, corner, to, Turn { way, by: name })
       }
       :right_angle(from, corner, to) => {
@@ -41,16 +41,6 @@ pub fn Directions.new(plan: Plan) -> Directions {
 
   directions.link_alignments()
   directions
-}
-
-// An angle could open either way, so it takes a side about the same three points to say which.
-pub fn way_of_angle(from: Point, corner: Point, to: Point, sides: [Side]) -> Way? {
-  for side in sides {
-    is_left = side.puts_left(to, corner, from) else continue
-    return if is_left { :left } else { :right }
-  }
-
-  none
 }
 
 fn Directions.add_corner(edit self, from: Point, corner: Point, to: Point, turn: Turn) {

@@ -37,14 +37,20 @@ pub fn Side.is_bend_of(self, a: Point, b: Point, c: Point) -> Bool {
   @puts_left(a, b, c) is not none
 }
 
-// Returns whether this side says which way a measurement opens, as it can for an `angle`.
+// An `angle` could open either way, so it takes a `left` or a `right` about its own three points to
+// say which. Returns whether this side opens it to the left, or none if it doesn't say.
+pub fn Side.opens_leftward(self, measurement: Measurement) -> Bool? {
+  :angle(from, corner, to, _) = measurement else return none
+  @puts_left(to, corner, from)
+}
+
 pub fn Side.opens(self, measurement: Measurement) -> Bool {
-  measurement is :angle(from, corner, to, _) and @is_bend_of(from, corner, to)
+  @opens_leftward(measurement) is not none
 }
 
 // Returns whether this side puts `point` on the left of the line from `from` to `to`, or none if it
 // doesn't say. `C left of A B` also says `A left of B C`, `C right of B A`, and so on.
-pub fn Side.puts_left(self, point: Point, from: Point, to: Point) -> Bool? {
+fn Side.puts_left(self, point: Point, from: Point, to: Point) -> Bool? {
   if @kind is :acute | :obtuse { return none }
   if @is_rotation_of(point, from, to) { return @kind == :left }
   if @is_rotation_of(point, to, from) { return @kind == :right }

@@ -1,4 +1,5 @@
 import vectors { vec2 }
+import ./plan { read_plan }
 
 // Lists what's true of a place, the origin and a point on the x axis, in that order.
 fn kinds_at(x: F64, y: F64) -> List<Kind> {
@@ -32,3 +33,17 @@ expect narrow_at(90, each(1, 2)) == []
 
 expect Side { kind: :left, first: "C", second: "A", third: "B" }.written() == "C left of A B"
 expect Side { kind: :acute, first: "A", second: "B", third: "C" }.written() == "acute A B C"
+
+// Says whether a side opens a measurement to the left, if it opens it.
+fn opens_leftward(side: Str, measurement: Str) -> Bool? {
+  plan = read_plan("{side}\n{measurement}")
+  plan.sides[0].opens_leftward(plan.measurements.values()[0])
+}
+
+test "only a left or a right about its own three points says which way an angle opens" {
+  angle = "angle A B C 100"
+  expect opens_leftward(each("C left of B A", "B left of A C", "C right of A B"), angle) == true
+  expect opens_leftward(each("C left of A B", "A left of B C", "C right of B A"), angle) == false
+  expect opens_leftward(each("C left of A D", "obtuse A B C"), angle) is none
+  expect opens_leftward("C left of A B", each("right-angle A B C", "aligned A B C")) is none
+}
