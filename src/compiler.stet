@@ -2,10 +2,11 @@
 // values before it's accepted, and the one that gives the clearest crossing goes first.
 import ./diagnosis { Attempt, Diagnosis }
 import ./drawing { draw }
+import ./locating { Crossing, locate }
 import ./measurement { Point, Wall }
 import ./plan { Plan }
 import ./program { Program, Start }
-import ./sheet { Crossing, Sheet }
+import ./sheet { Sheet }
 import ./step { Step }
 import ./survey { Survey, are_sides_for }
 
@@ -136,7 +137,7 @@ fn best_step(plan: Plan, survey: Survey, sheet: Sheet) -> Choice? {
   var best: Choice? = none
   for point, curves in survey.curves(sheet) {
     for step in survey.steps(point, curves, sheet) {
-      crossing = sheet.locate(step, plan.measurements) catch _ { continue }
+      crossing = locate(step, sheet, plan.measurements) catch _ { continue }
       choice = Choice { step, crossing }
       if best is not some(earlier) or choice.merit() > earlier.merit() { best = choice }
     }

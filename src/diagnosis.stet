@@ -1,13 +1,15 @@
 // Names the points that the compiler couldn't fix, and says what's in the way of each.
 import ./blame { Suspects }
 import ./explain
+import ./locating { locate }
 import ./measurement { Point }
 import ./plan { Plan }
 import ./program { Program, Unfixed }
-import ./sheet { Sheet, Trouble }
+import ./sheet { Sheet }
 import ./side { Side }
 import ./step { Curve, Step }
 import ./survey { Survey }
+import ./trouble { Trouble }
 
 // A construction from one start, which has gone as far as it can.
 pub data Attempt { program: Program, sheet: Sheet }
@@ -145,7 +147,7 @@ fn is_miss(trouble: Trouble) -> Bool { trouble is :miss(:apart(_) | :nested(_)) 
 fn is_about_sides(trouble: Trouble) -> Bool { trouble is :ambiguous(_, _) | :wrong_side(_) }
 
 fn trouble_of(step: Step, attempt: Attempt) -> Trouble {
-  _ = attempt.sheet.locate(step, attempt.program.measurements) catch trouble { return trouble }
+  _ = locate(step, attempt.sheet, attempt.program.measurements) catch trouble { return trouble }
   panic("the compiler stops only when no step is left")
 }
 

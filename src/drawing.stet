@@ -1,6 +1,7 @@
 // Runs a program on its inputs, and compares the result with every measurement.
 import ./explain
 import ./geometry { Vec, angle_between, angle_between_lines, distance }
+import ./locating { locate }
 import ./measurement { Comparison, Measurement, Measurements, Point, Unit, Wall, misalignment }
 import ./program { Program, Start, Unfixed, is_fixed_by }
 import ./sheet { Sheet }
@@ -68,7 +69,7 @@ pub fn draw(program: Program) -> Drawing {
       continue
     }
 
-    crossing = sheet.locate(step, program.measurements) catch trouble {
+    crossing = locate(step, sheet, program.measurements) catch trouble {
       unfixed[step.point] = [explain.trouble_with(step, trouble, program, sheet, program.sides())]
       continue
     }
@@ -93,7 +94,7 @@ pub fn redraw(program: Program, measurements: Measurements) -> Sheet {
   var sheet = Sheet(program.start, measurements)
   for step in program.steps {
     if not sheet.has_all(step.needs()) { continue }
-    crossing = sheet.locate(step, measurements) catch _ { continue }
+    crossing = locate(step, sheet, measurements) catch _ { continue }
     sheet.put(step.point, crossing.place)
   }
 
@@ -112,7 +113,7 @@ spec fn is_stage_after(stage: Sheet, start: Start, steps: [Step], sheet: Sheet) 
 // point that the step needs has none.
 spec fn is_outcome(sheet: Sheet, step: Step, stage: Sheet, program: Program) -> Bool {
   if (every point: Point { not step.relies_on(point) or stage.has(point) })
-      and stage.locate(step, program.measurements) returns crossing {
+      and locate(step, stage, program.measurements) returns crossing {
     identical(sheet.places.get(step.point), some(crossing.place))
   } else {
     not sheet.has(step.point)

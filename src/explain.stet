@@ -1,11 +1,13 @@
 // Says why a step gives no place, in words that tell the architect what to do about it.
 import ./blame { Suspects }
+import ./choice { standing_with }
 import ./geometry { Miss, Vec, distance, min_line_degrees }
 import ./measurement { Measurements, Point, Unit }
 import ./program { Program }
-import ./sheet { Sheet, Trouble }
+import ./sheet { Sheet }
 import ./side { Side, is_decisive }
 import ./step { Curve, Step }
+import ./trouble { Trouble }
 
 pub fn trouble_with(
   step: Step,
@@ -102,7 +104,9 @@ pub fn telling_side(
 
         // Either it or its opposite may be stated, and each has to rule out a crossing.
         would_choose = [side, side.reversed()].all(stated => {
-          [one, other].any(place => sheet.rules_out(stated, step, place, measurements))
+          [one, other].any(
+            place => standing_with(stated, place, step, sheet, measurements) == :ruled_out
+          )
         })
 
         if would_choose { choices.push(side) }

@@ -33,6 +33,11 @@ pub type Row = List<Point> where it.size >= 3
 // Measurements by their names.
 pub type Measurements = Map<Text, Measurement>
 
+pub fn length_of(name: Str, measurements: Measurements) -> F64 {
+  :distance(_, _, length) = measurements[name] else panic("a program's lengths are distances")
+  length
+}
+
 pub table Unit | symbol: Str | places: u8 {
   meters       | " m"        | 3
   degrees      | "°"         | 2

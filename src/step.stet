@@ -71,16 +71,6 @@ pub fn Step.measurements(self) -> List<Text> {
   @first.measurements() + @second.measurements()
 }
 
-// Returns whether a side chooses between this step's crossings, however narrow it is. It does if it
-// says which way the step itself bends: from the centers of its two circles, or by an angle.
-pub fn Step.trusts(self, side: Side, measurements: Measurements) -> Bool {
-  if @first is :circle(one, _) and @second is :circle(other, _) {
-    return side.is_bend_of(@point, one, other)
-  }
-
-  @measurements().any(name => side.opens(measurements[name]))
-}
-
 // Returns this step with a side the other way round, and so with each angle that the side opens.
 pub fn Step.with_reversed(self, side: Side, measurements: Measurements) -> Step {
   Step {

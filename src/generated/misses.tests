@@ -5,6 +5,7 @@ import ../drawing { draw }
 import ../helpers { compiled_lines, run_report, tight, unfixed_reasons }
 import ../inputs { with_values }
 import ../listing { read_program, write_program }
+import ../locating { locate }
 import ../program { Program }
 import ../rooms { as_measured, random_room, reversed_side }
 
@@ -105,7 +106,7 @@ test "three distances that can't make a triangle are blamed, in any part of a pl
 fn gap_at(program: Program, index: Int) -> F64? {
   (sheet, step) = (draw(program).sheet, program.steps[index])
   if not sheet.has_all(step.needs()) { return none }
-  _ = sheet.locate(step, program.measurements) catch trouble {
+  _ = locate(step, sheet, program.measurements) catch trouble {
     return if trouble is :miss(:apart(gap) | :nested(gap)) { gap } else { none }
   }
 

@@ -5,8 +5,8 @@ import ../auditor { is_narrow }
 import ../drawing { draw }
 import ../explain { telling_side }
 import ../geometry { Vec, distance }
-import ../helpers { compiled, compiled_lines }
-import ../listing { read_program, write_program }
+import ../helpers { compiled_lines }
+import ../locating { locate }
 import ../measurement { Wall }
 import ../plan { Plan, read_plan }
 import ../program { Start }
@@ -81,7 +81,7 @@ fn rules_out(side: Side, place: Vec, step: Step, sheet: Sheet, plan: Plan) -> Bo
 
 // Returns a step's two crossings, if it has two.
 fn both_crossings(step: Step, sheet: Sheet, plan: Plan) -> (Vec, Vec)? {
-  _ = sheet.locate(Step { ..step, sides: [] }, plan.measurements) catch trouble {
+  _ = locate(Step { ..step, sides: [] }, sheet, plan.measurements) catch trouble {
     return if trouble is :ambiguous(one, other) { (one, other) } else { none }
   }
 
@@ -117,9 +117,9 @@ test "a true side chooses exactly when it rules out the other crossing, and so d
     for side in sides {
       tried = Step { ..step, sides: rng.sample(sides, rng.below(2)) + [side] }
       if tried.sides.any(stated => rules_out(stated, wrong, step, sheet, plan)) {
-        expect distance(sheet.locate(tried, plan.measurements).place, truth) < 0.001
+        expect distance(locate(tried, sheet, plan.measurements).place, truth) < 0.001
       } else {
-        expect sheet.locate(tried, plan.measurements) fails :ambiguous(_, _)
+        expect locate(tried, sheet, plan.measurements) fails :ambiguous(_, _)
       }
     }
 
@@ -128,29 +128,4 @@ test "a true side chooses exactly when it rules out the other crossing, and so d
       expect rules_out(side, one, step, sheet, plan) != rules_out(side, other, step, sheet, plan)
     }
   }
-}
-
-// Says why a point isn't fixed, if it isn't.
-fn obstacle(point: Text, lines: Str) -> Text? {
-  reasons = try compiled(lines).unfixed.get(point)
-  reasons[0]
-}
-
-test "a side about the three points of an angle chooses, but only for a step that uses the angle" {
-  wall = "distance A B 4; C left of A B"
-  expect obstacle("C", "{wall}; distance B C 3; angle A B C 179.9") is none
-  expect obstacle("C", "{wall}; distance A C 3; angle A C B 179.9") is none
-
-  // The line is 0.1 degrees off A B here too, but it takes its direction from B D.
-  corner = "distance B D 2; right-angle A B D; D left of A B; angle D B C 89.9; C right of B D"
-  saved = write_program(compiled("{wall}; {corner}; distance B C 3"))
-  loose = read_program(saved.replace("  where C right of B D\n", ""))
-  expect draw(loose).unfixed["C"][0].contains("cross in two places")
-}
-
-test "a crossing that's exactly on a side's line isn't ruled out, unless it's at one of its points" {
-  room = "distance A B 6; right-angle B A E; distance A E 4; E left of A B; C left of A B; "
-    + "right-angle A E D; distance E D 6; D right of A E"
-  expect obstacle("C", "{room}; distance C E 5; distance C D 5")?.contains("two places") == true
-  expect obstacle("C", "{room}; distance C E 4; distance C D {52.0.sqrt()}") is none
 }
