@@ -5,11 +5,11 @@ import ./side { Side }
 import ./step { Step }
 
 // A side that's stated the wrong way round folds a figure over, so sides can be at fault too.
-pub data Suspects { measurements: List<Text>, sides: List<Side> }
+pub data Blame { measurements: List<Text>, sides: List<Side> }
 
 // Returns a step's own measurements, and whatever set `points` in relation to each other. `stated`
 // has the sides that may have said which way an angle opens.
-pub fn suspects(program: Program, step: Step, points: [Point], stated: [Side]) -> Suspects {
+pub fn trace_back(program: Program, step: Step, points: [Point], stated: [Side]) -> Blame {
   claim every name: Text {
     if step.uses_measurement(name) { result.measurements.has(name) }
   }
@@ -50,7 +50,7 @@ pub fn suspects(program: Program, step: Step, points: [Point], stated: [Side]) -
   if figure.size > 1 { names.add(program.start.by) }
   measurements = names.keys()
   sides.extend(sides_that_open(measurements, program.measurements, stated))
-  Suspects { measurements, sides: sides.keys() }
+  Blame { measurements, sides: sides.keys() }
 }
 
 // Returns the sides that say which way the angles among `names` open. One of them turns a line even

@@ -1,5 +1,5 @@
 // Names the points that the compiler couldn't fix, and says what's in the way of each.
-import ./blame { Suspects }
+import ./blame { Blame }
 import ./explain
 import ./locating { locate }
 import ./measurement { Point }
@@ -109,7 +109,7 @@ fn Obstacles.consider(
 ) {
   kind = complaint(trouble, step, attempt)
   is_news = if kind == :fail_to_meet {
-    @blame(blame.suspects(attempt.program, step, step.drawn_from(), plan.sides))
+    @blame(blame.trace_back(attempt.program, step, step.drawn_from(), plan.sides))
   } else {
     not @has(kind)
   }
@@ -125,11 +125,11 @@ fn Obstacles.is_vague(self) -> Bool {
   @found.all(((kind, _)) => kind is :says_too_little | :no_side_helps)
 }
 
-// Returns whether any of the suspects is new.
-fn Obstacles.blame(edit self, suspects: Suspects) -> Bool {
+// Returns whether it blames anything new.
+fn Obstacles.blame(edit self, more: Blame) -> Bool {
   before = @blamed.size + @blamed_sides.size
-  @blamed.extend(suspects.measurements)
-  @blamed_sides.extend(suspects.sides)
+  @blamed.extend(more.measurements)
+  @blamed_sides.extend(more.sides)
   @blamed.size + @blamed_sides.size > before
 }
 

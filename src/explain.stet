@@ -1,5 +1,5 @@
 // Says why a step gives no place, in words that tell the architect what to do about it.
-import ./blame { Suspects }
+import ./blame { Blame }
 import ./choice { standing_with }
 import ./geometry { Miss, Vec, distance, min_line_degrees }
 import ./measurement { Measurements, Point, Unit }
@@ -18,19 +18,20 @@ pub fn trouble_with(
 ) -> Text {
   curves = "{describe(step.first)} and {describe(step.second)}"
   figure = if trouble is :wrong_side(_) { step.needs() } else { step.drawn_from() }
-  suspects = describe_suspects(blame.suspects(program, step, figure, stated), program.measurements)
+  responsible =
+    describe_blame(blame.trace_back(program, step, figure, stated), program.measurements)
   match trouble {
-    :miss(miss) => "{curves} {describe_miss(miss)}; {suspects}"
+    :miss(miss) => "{curves} {describe_miss(miss)}; {responsible}"
     :ambiguous(one, other) => {
       "{curves} cross in two places, {gap(distance(one, other))} apart; "
         + advice(step, one, other, sheet, program.measurements)
     }
     :wrong_side(broken) => {
-      "{curves} don't cross anywhere that fits {broken.map(quoted).join(" and ")}; {suspects}"
+      "{curves} don't cross anywhere that fits {broken.map(quoted).join(" and ")}; {responsible}"
     }
-    :only_at_own_point => "{curves} meet only at a point that they were drawn from; {suspects}"
+    :only_at_own_point => "{curves} meet only at a point that they were drawn from; {responsible}"
     :no_direction(wall) => {
-      "{wall.from} and {wall.to} fall in the same place, so they give no direction; {suspects}"
+      "{wall.from} and {wall.to} fall in the same place, so they give no direction; {responsible}"
     }
   }
 }
@@ -60,13 +61,13 @@ fn gap(amount: F64) -> Text {
 
 fn quoted(side: Side) -> Text { "`{side.written()}`" }
 
-fn describe_suspects(suspects: Suspects, measurements: Measurements) -> Text {
-  entries = suspects.measurements.map(name => match measurements[name].value() {
+fn describe_blame(blamed: Blame, measurements: Measurements) -> Text {
+  entries = blamed.measurements.map(name => match measurements[name].value() {
     some(value) => "{name} = {value.without_exponent()}"
     none => name
   })
 
-  "responsible: {(entries + suspects.sides.map(quoted)).join(", ")}"
+  "responsible: {(entries + blamed.sides.map(quoted)).join(", ")}"
 }
 
 fn advice(step: Step, one: Vec, other: Vec, sheet: Sheet, measurements: Measurements) -> Text {

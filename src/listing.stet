@@ -1,5 +1,5 @@
 // A program as text, which a person can follow with a ruler and compasses, and which reads back.
-import ./measurement { Measurements, Point, Wall }
+import ./measurement { Measurements }
 import ./program { Flaw, Program, Start, Unfixed }
 import ./side { Side }
 import ./step { Curve, Step, Turn, Way }

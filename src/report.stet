@@ -78,7 +78,7 @@ fn report(program: Program, drawing: Drawing, tolerance: Tolerance) -> Text {
     section("Not fixed", unfixed_lines(drawing.unfixed)),
     section("Sensitive to small errors", shallow_lines(drawing) + move_lines(moves)),
     checks(program, drawing, tolerance),
-    strained(program, drawing, tolerance),
+    inexact(program, drawing, tolerance),
   ]
   sections.filter(text => not text.is_empty()).join("\n")
 }
@@ -221,7 +221,7 @@ fn allowing(tolerance: Tolerance) -> Text {
 }
 
 // A measurement that a step uses nearly always holds exactly, and is shown only if it doesn't.
-fn strained(program: Program, drawing: Drawing, tolerance: Tolerance) -> Text {
+fn inexact(program: Program, drawing: Drawing, tolerance: Tolerance) -> Text {
   spare = Set.of(program.checks())
   names = program.measurements.keys().filter(name => {
     finding = drawing.examine(program.measurements[name])

@@ -125,7 +125,7 @@ test "only the measurements that are blamed can close a gap" (seed: u64) {
   program = scaled(sound, spoiled, 0.31)
   for index, step in program.steps {
     gap = gap_at(program, index) else continue
-    blamed = blame.suspects(program, step, step.drawn_from(), []).measurements
+    blamed = blame.trace_back(program, step, step.drawn_from(), []).measurements
     expect blamed.has(spoiled)
     for name in program.measurements.keys().filter(other => not blamed.has(other)) {
       if gap_at(scaled(program, name, 0.999), index) is some(new_gap) {
