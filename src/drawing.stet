@@ -1,11 +1,11 @@
-// Runs a program on its inputs, and compares the result with every measurement.
+// Runs a program on its inputs.
 import ./explain
-import ./geometry { Vec, angle_between, angle_between_lines, distance }
 import ./locating { locate }
-import ./measurement { Comparison, Measurement, Measurements, Point, Unit, Wall, misalignment }
+import ./measurement { Measurements, Point }
 import ./program { Program, Start, Unfixed, is_fixed_by }
 import ./sheet { Sheet }
 import ./step { Step }
+import ./verdict { Tolerance, all_agree, examine, keeps_all }
 
 pub data Drawing {
   sheet: Sheet,
@@ -83,11 +83,6 @@ pub fn draw(program: Program) -> Drawing {
   Drawing { sheet, unfixed, crossing_angles, touching, stages }
 }
 
-// Returns a drawing that has all of its points, and wasn't made by steps.
-pub fn Drawing.of(take sheet: Sheet) -> Drawing {
-  Drawing { sheet, unfixed: Map(), crossing_angles: Map(), touching: [], stages: proof_only([]) }
-}
-
 // Returns the sheet that `draw` would give with other values. It doesn't say why a point has no
 // place, which takes far longer than a step does.
 pub fn redraw(program: Program, measurements: Measurements) -> Sheet {
@@ -129,102 +124,18 @@ spec fn keeps_sides(sheet: Sheet, steps: [Step]) -> Bool {
   }
 }
 
-pub data Tolerance { meters: F64, degrees: F64 }
-
-// A difference of exactly the tolerance passes, even if it came out a hair over in floats.
-const hair = 1e-7
-
-pub fn Tolerance.allows(self, difference: F64, unit: Unit) -> Bool {
-  allowed = match unit {
-    :meters => @meters
-    :degrees => @degrees
-  }
-
-  difference.abs() <= allowed + hair
-}
-
-pub type Finding =
-  | compared(Comparison)
-  | missing_point(Point)
-  | no_direction  // Two of its points were drawn in the same place.
-
-pub fn Drawing.examine(self, measurement: Measurement) -> Finding {
-  claim every tolerance: Tolerance {
-    if result.is_within(tolerance) {
-      @sheet.has_all(measurement.points()) and keeps(@sheet, measurement, tolerance)
-    }
-  }
-
-  points = measurement.points()
-  if points.first_where(point => not @sheet.has(point)) is some(missing) {
-    return :missing_point(missing)
-  }
-
-  if measurement.walls().any(wall => @sheet.direction(wall) is none) { return :no_direction }
-  :compared(measurement.compare(points.map(point => @sheet.at(point))))
-}
-
-pub fn Finding.is_within(self, tolerance: Tolerance) -> Bool {
-  // A finding passes exactly when it's off by no more than the tolerance for its own unit.
-  claim result
-    == (self is :compared(found) and match found.unit {
-      :meters => is_near(found.drawn, found.stated, tolerance.meters)
-      :degrees => is_near(found.drawn, found.stated, tolerance.degrees)
-    })
-
-  :compared(comparison) = self else return false
-  tolerance.allows(comparison.difference(), comparison.unit)
-}
-
-// The used measurements are compared too. One can lend its direction to a step while its own points
-// are fixed by other means, and a program may have been edited by hand.
 pub fn Drawing.is_good(self, program: Program, tolerance: Tolerance) -> Bool {
   // A good drawing has all of its points, and keeps every measurement, used or spare.
   claim if result {
-    @unfixed.is_empty() and every _, measurement in program.measurements {
-      @sheet.has_all(measurement.points()) and keeps(@sheet, measurement, tolerance)
-    }
+    @unfixed.is_empty() and keeps_all(@sheet, program.measurements, tolerance)
   }
 
   // Nothing but an unfixed point or a finding counts against it.
   claim if not result {
     not @unfixed.is_empty() or any _, measurement in program.measurements {
-      not @examine(measurement).is_within(tolerance)
+      not examine(@sheet, measurement).is_within(tolerance)
     }
   }
 
-  @unfixed.is_empty()
-    and program.measurements.all((_, measurement) => @examine(measurement).is_within(tolerance))
-}
-
-// The claims use the terms below, which go straight from the sheet to each kind of measurement, and
-// are kept apart from the comparisons that the code makes.
-
-spec fn is_near(drawn: F64, stated: F64, allowed: F64) -> Bool {
-  (drawn - stated).abs() <= allowed + 1e-7
-}
-
-spec fn keeps(sheet: Sheet, measurement: Measurement, tolerance: Tolerance) -> Bool {
-  match measurement {
-    :distance(from, to, length) => {
-      is_near(distance(sheet.at(from), sheet.at(to)), length, tolerance.meters)
-    }
-    :angle(from, corner, to, degrees) => {
-      inner = angle_between(arrow(sheet, corner, from), arrow(sheet, corner, to))
-      is_near(if degrees > 180 { 360 - inner } else { inner }, degrees, tolerance.degrees)
-    }
-    :right_angle(from, corner, to) => {
-      inner = angle_between(arrow(sheet, corner, from), arrow(sheet, corner, to))
-      is_near(inner, 90, tolerance.degrees)
-    }
-    :parallel(first, second) => is_near(slant(sheet, first, second), 0, tolerance.degrees)
-    :perpendicular(first, second) => is_near(slant(sheet, first, second), 90, tolerance.degrees)
-    :aligned(row) => is_near(misalignment(row.map(point => sheet.at(point))), 0, tolerance.meters)
-  }
-}
-
-spec fn arrow(sheet: Sheet, from: Point, to: Point) -> Vec { sheet.at(to) - sheet.at(from) }
-
-spec fn slant(sheet: Sheet, first: Wall, second: Wall) -> F64 {
-  angle_between_lines(arrow(sheet, first.from, first.to), arrow(sheet, second.from, second.to))
+  @unfixed.is_empty() and all_agree(@sheet, program.measurements, tolerance)
 }

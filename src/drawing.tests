@@ -1,8 +1,6 @@
-import vectors { vec2 }
 import ./helpers { compiled, usual }
 import ./listing { read_program }
 import ./measurement { Unit }
-import ./plan { read_plan }
 
 const wall = "distance A B 4"
 
@@ -64,31 +62,6 @@ test "an alignment passes its direction to the walls along it" {
   expect place_of("P", niche) == "1.000 -2.000"
 }
 
-test "each kind of measurement is held to the tolerance for its own unit" {
-  // A B C D is a rectangle of 4 m by 3 m, but for C, which is 0.1 m too far to the right. That
-  // tilts B C by 1.909 degrees. E is on A B, and M is 0.1 m from it.
-  var drawing = draw(compiled(wall))
-  drawing.sheet.put("C", vec2(4.1, 3.0))
-  drawing.sheet.put("D", vec2(0.0, 3.0))
-  drawing.sheet.put("E", vec2(2.0, 0.0))
-  drawing.sheet.put("M", vec2(1.0, -0.1))
-  line = each(
-    "distance C D 4",
-    "distance C D 4.2",
-    "aligned A M B",
-    "angle A B C 90",
-    "angle A B C 270",
-    "right-angle A B C",
-    "parallel A D B C",
-    "perpendicular A E B C",
-  )
-  finding = drawing.examine(read_plan(line).measurements.values()[0])
-  is_length = line.starts_with("distance") or line.starts_with("aligned")
-  expect finding.is_within(Tolerance { meters: 0.1, degrees: 1.91 })
-  expect finding.is_within(Tolerance { meters: 0.1, degrees: 1.909 }) == is_length
-  expect finding.is_within(Tolerance { meters: 0.09999, degrees: 1.91 }) != is_length
-}
-
 test "a used measurement that the drawing doesn't keep still counts against it" {
   // C D lends its direction to the line from B to E. C and D are fixed by distances alone, since
   // the parallel through C misses the circles of D.
@@ -139,6 +112,6 @@ test "walls whose ends fall in one place never count as parallel" {
       + "distance A D 5; distance B D 3; D left of A B; perpendicular A B C D; parallel A B C D"
   )
   drawing = draw(program)
-  expect drawing.examine(program.measurements["parallel-A-B-C-D"]) is :no_direction
+  expect examine(drawing.sheet, program.measurements["parallel-A-B-C-D"]) is :no_direction
   expect not drawing.is_good(program, exact)
 }

@@ -2,7 +2,7 @@
 import vectors { vec2 }
 import ./compiler { compile }
 import ./descent { descend }
-import ./drawing { Drawing, Tolerance, draw }
+import ./drawing { Drawing, draw }
 import ./geometry { Vec }
 import ./measurement { Point }
 import ./plan { Plan }
@@ -10,6 +10,7 @@ import ./program { Program }
 import ./sheet { Sheet }
 import ./side { Side, is_decisive }
 import ./strain { Strain }
+import ./verdict { Tolerance }
 
 pub type NoFit = unfixed | touching(Point) | against(Side)
 
@@ -17,19 +18,18 @@ pub type NoFit = unfixed | touching(Point) | against(Side)
 // whose margin has shrunk to this has a point on its line.
 const flat_margin = 1e-5
 
-// `drawn` is what the program's steps give.
-pub fn fit(program: Program, drawn: Drawing, tolerance: Tolerance) -> Drawing {
+// Returns where the points go from `drawn`, which is what the program's steps give.
+pub fn fit(program: Program, drawn: Drawing, tolerance: Tolerance) -> Sheet {
   // Only a whole drawing is fitted. It keeps its points and its sides, and gains no strain.
   claim if succeeds {
     drawn.unfixed.is_empty()
       and drawn.touching.is_empty()
-      and result.unfixed.is_empty()
       and is_settled(
-        result.sheet,
+        result,
         drawn.sheet,
         Strain(program.measurements, tolerance, drawn.sheet.places),
       )
-      and keeps_all_sides(result.sheet, program)
+      and keeps_all_sides(result, program)
   }
 
   if not drawn.unfixed.is_empty() { fail NoFit.unfixed }
@@ -37,16 +37,16 @@ pub fn fit(program: Program, drawn: Drawing, tolerance: Tolerance) -> Drawing {
 
   sheet = settle(drawn.sheet, Strain(program.measurements, tolerance, drawn.sheet.places))
   if broken_side(program, drawn.sheet, sheet) is some(side) { fail NoFit.against(side) }
-  Drawing.of(sheet)
+  sheet
 }
 
 // Fits again from a fitted drawing, under another strain that starts from its places. Returns none
 // if that loses a side.
-pub fn refit(program: Program, fitted: Drawing, strain: Strain) -> Drawing? {
-  claim if result is some(drawing) { keeps_all_sides(drawing.sheet, program) }
+pub fn refit(program: Program, fitted: Sheet, strain: Strain) -> Sheet? {
+  claim if result is some(sheet) { keeps_all_sides(sheet, program) }
 
-  sheet = settle(fitted.sheet, strain)
-  if broken_side(program, fitted.sheet, sheet) is none { Drawing.of(sheet) } else { none }
+  settled = settle(fitted, strain)
+  if broken_side(program, fitted, settled) is none { settled } else { none }
 }
 
 fn settle(sheet: Sheet, strain: Strain) -> Sheet {
@@ -105,7 +105,7 @@ pub proof fn stated_sides_hold_when_fitted(plan: Plan, tolerance: Tolerance) {
           and drawn.sheet.has(side.first)
           and drawn.sheet.has(side.second)
           and drawn.sheet.has(side.third) {
-        fitted.sheet.keeps_side(side)
+        fitted.keeps_side(side)
       }
     }
   }

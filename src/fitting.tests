@@ -1,7 +1,7 @@
 import ./drawing { draw }
 import ./helpers { compiled, usual }
 
-fn fitted(lines: Str) -> Drawing {
+fn fitted(lines: Str) -> Sheet {
   program = compiled(lines)
   fit(program, draw(program), usual)
 }
@@ -16,9 +16,8 @@ fn broken(lines: Str) -> Text? {
 }
 
 test "a fitted drawing shares out the error, and is seen from the start" {
-  sheet = fitted(
-    "distance A B 4; distance B A 4.02; distance B C 3; right-angle A B C; C left of A B"
-  ).sheet
+  sheet =
+    fitted("distance A B 4; distance B A 4.02; distance B C 3; right-angle A B C; C left of A B")
   expect sheet.places.keys() == ["A", "B", "C"]
   for (point, x, y) in [("A", 0.0, 0.0), ("B", 4.01, 0.0), ("C", 4.01, 3.0)] {
     expect sheet.at(point).x.is_near(x, 1e-12) and sheet.at(point).y.is_near(y, 1e-12)
@@ -69,7 +68,7 @@ test "a fit doesn't leap over a flat angle, to the mirror image of the low point
   sheet = fitted(
     "distance A B 4.150; distance B A 4.146; distance A C 1.152; distance C A 0.153; "
       + "distance C B 3.065; distance C B 3.064; angle A B C 6.275; C left of A B"
-  ).sheet
+  )
   expect sheet.at("C").x.is_near(0.795, 0.0005) and sheet.at("C").y.is_near(0.077, 0.0005)
 }
 

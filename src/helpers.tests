@@ -1,11 +1,11 @@
 // What the tests of several subjects need, to compile a plan and to read its report.
 import random { Rng }
 import ./compiler { compile }
-import ./drawing { Tolerance }
 import ./outcome { Outcome }
 import ./plan { read_plan }
 import ./program { Program }
 import ./report { lay_out }
+import ./verdict { Tolerance }
 
 // These are the commands' defaults.
 pub const usual = Tolerance { meters: 0.01, degrees: 0.5 }

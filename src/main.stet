@@ -2,7 +2,6 @@
 import cli
 import io
 import ./compiler { NoDistance }
-import ./drawing { Tolerance }
 import ./inputs
 import ./listing
 import ./outcome { Method, Outcome, would_pass }
@@ -10,6 +9,7 @@ import ./plan { Plan }
 import ./program { Program }
 import ./report { Format, Printout }
 import ./syntax { BadLine, Mistake }
+import ./verdict { Tolerance, all_agree }
 
 // Turns the measurements of a floor plan into constructions with lines and circles.
 type Command =
@@ -124,11 +124,13 @@ fn answer<T: Amount>(method: Method, file: Path?, options: Options<T>) -> Exit {
       and (format == :csv) == options.csv
   }
 
-  // The answer is good exactly when the outcome that it printed is. With none, it's never good.
+  // The answer is good exactly when it printed a drawing that has all of its points, and that every
+  // measurement agrees with.
   claim if succeeds {
     (result == :good)
       == (last report.lay_out(reported, printed, _, _) returned _
-        and printed.shown().is_good(reported, asked(options)))
+        and printed.drawn.unfixed.is_empty()
+        and all_agree(printed.shown(), reported.measurements, asked(options)))
   }
 
   claim if succeeds and load returned _ { report.lay_out.calls.size == 1 }

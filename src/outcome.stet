@@ -1,12 +1,14 @@
 // What `run` or `fit` makes of a program, and whether that's good.
-import ./drawing { Drawing, Tolerance, draw }
+import ./drawing { Drawing, draw }
 import ./fitting { NoFit }
 import ./program { Program }
+import ./sheet { Sheet }
+import ./verdict { Tolerance, all_agree }
 
 // `run` follows a program's steps, and `fit` goes on from there.
 pub type Method = run | fit
 
-pub type Fit = not_asked | refused(NoFit) | made(Drawing)
+pub type Fit = not_asked | refused(NoFit) | made(Sheet)
 
 // `drawn` is what the program's steps give.
 pub data Outcome { drawn: Drawing, fit: Fit }
@@ -33,15 +35,19 @@ pub fn Outcome.new(method: Method, program: Program, tolerance: Tolerance) -> Ou
   Outcome { drawn, fit: :made(fitted) }
 }
 
-// Returns the drawing that's printed and judged.
-pub fn Outcome.shown(self) -> read Drawing {
-  claim identical(result, if @fit is :made(fitted) { fitted } else { @drawn })
+// Returns the points that are printed and judged.
+pub fn Outcome.shown(self) -> read Sheet {
+  claim identical(result, if @fit is :made(fitted) { fitted } else { @drawn.sheet })
 
-  if @fit is :made(fitted) { fitted } else { @drawn }
+  if @fit is :made(fitted) { fitted } else { @drawn.sheet }
 }
 
+// Only a drawing that has all of its points is fitted.
 pub fn Outcome.is_good(self, program: Program, tolerance: Tolerance) -> Bool {
-  @shown().is_good(program, tolerance)
+  match @fit {
+    :made(fitted) => all_agree(fitted, program.measurements, tolerance)
+    :not_asked | :refused(_) => @drawn.is_good(program, tolerance)
+  }
 }
 
 // Returns whether the command `fit` would exit with 0.

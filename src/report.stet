@@ -1,13 +1,15 @@
 // Lays out a drawing for the architect to read, or its points for CAD to import.
 import unicode
-import ./drawing { Drawing, Finding, Tolerance }
+import ./drawing { Drawing }
 import ./fitting { NoFit }
 import ./geometry { Vec }
 import ./measurement { Point, Unit, Wall }
 import ./outcome { Method, Outcome }
 import ./program { Program, Unfixed }
 import ./sensitivity { Move, largest_fitted_moves, largest_moves }
+import ./sheet { Sheet }
 import ./slips
+import ./verdict { Finding, Tolerance, all_agree, examine }
 
 // Where curves cross at less than this, an error of 1 cm moves their point by more than 10 cm.
 const shallow_degrees = 5
@@ -50,9 +52,9 @@ pub fn lay_out(
 }
 
 // They're from the base, or else from the start.
-spec fn are_coordinates_of(places: Map<Point, Vec>, drawing: Drawing, program: Program) -> Bool {
-  identical(some(places), drawing.sheet.coordinates(program.base else program.start.wall))
-    or identical(places, drawing.sheet.places)
+spec fn are_coordinates_of(places: Map<Point, Vec>, sheet: Sheet, program: Program) -> Bool {
+  identical(some(places), sheet.coordinates(program.base else program.start.wall))
+    or identical(places, sheet.places)
 }
 
 // This is for a plan that has no program, and so no point that's fixed.
@@ -71,7 +73,7 @@ fn Printout.not_fitted(take self, reason: NoFit, format: Format) -> Printout {
 }
 
 fn report(program: Program, drawing: Drawing, tolerance: Tolerance) -> Text {
-  view = view_of(program, drawing)
+  view = view_of(program, drawing.sheet)
   moves = largest_moves(program, view.places, view.base)
   sections = [
     points(program, view),
@@ -84,7 +86,7 @@ fn report(program: Program, drawing: Drawing, tolerance: Tolerance) -> Text {
 }
 
 // `drawn` is what the program's steps give, and `fitted` is where its points went from there.
-fn fit_report(program: Program, drawn: Drawing, fitted: Drawing, tolerance: Tolerance) -> Text {
+fn fit_report(program: Program, drawn: Drawing, fitted: Sheet, tolerance: Tolerance) -> Text {
   view = fitted_view(program, drawn, fitted)
   moves = largest_fitted_moves(program, fitted, tolerance, view.places, view.base)
   names = program.measurements.keys().sorted()
@@ -95,7 +97,7 @@ fn fit_report(program: Program, drawn: Drawing, fitted: Drawing, tolerance: Tole
       "Measurements, {allowing(tolerance)}",
       finding_lines(names, program, fitted, tolerance),
     ),
-    if fitted.is_good(program, tolerance) {
+    if all_agree(fitted, program.measurements, tolerance) {
       unchecked(program, fitted, tolerance)
     } else {
       suspects(program, fitted, tolerance)
@@ -112,7 +114,7 @@ fn csv(program: Program, outcome: Outcome) -> Printout {
   view = if outcome.fit is :made(fitted) {
     fitted_view(program, outcome.drawn, fitted)
   } else {
-    view_of(program, outcome.drawn)
+    view_of(program, outcome.drawn.sheet)
   }
 
   // A point's name has no comma, space or double quote, so nothing needs quoting.
@@ -144,17 +146,21 @@ fn table_lines(rows: [List<Text>]) -> List<Text> {
 // The coordinates that are printed. If there's no base, they're the sheet's own.
 data View { base: Wall?, places: Map<Point, Vec> }
 
-fn view_of(program: Program, drawing: Drawing) -> View {
+fn view_of(program: Program, sheet: Sheet) -> View {
   base = program.base else program.start.wall
-  places = drawing.sheet.coordinates(base) else return from_start(drawing)
+  places = sheet.coordinates(base) else return from_start(sheet)
   View { base, places }
 }
 
-fn fitted_view(program: Program, drawn: Drawing, fitted: Drawing) -> View {
-  if view_of(program, drawn).base is none { from_start(fitted) } else { view_of(program, fitted) }
+fn fitted_view(program: Program, drawn: Drawing, fitted: Sheet) -> View {
+  if view_of(program, drawn.sheet).base is none {
+    from_start(fitted)
+  } else {
+    view_of(program, fitted)
+  }
 }
 
-fn from_start(drawing: Drawing) -> View { View { base: none, places: drawing.sheet.places } }
+fn from_start(sheet: Sheet) -> View { View { base: none, places: sheet.places } }
 
 fn points(program: Program, view: View) -> Text {
   if view.base is some(base) { return point_table(base, view.places) }
@@ -213,7 +219,7 @@ fn checks(program: Program, drawing: Drawing, tolerance: Tolerance) -> Text {
     return "No measurement is spare, so nothing checks the drawing.\n"
   }
 
-  section("Checks, {allowing(tolerance)}", finding_lines(names, program, drawing, tolerance))
+  section("Checks, {allowing(tolerance)}", finding_lines(names, program, drawing.sheet, tolerance))
 }
 
 fn allowing(tolerance: Tolerance) -> Text {
@@ -224,25 +230,28 @@ fn allowing(tolerance: Tolerance) -> Text {
 fn inexact(program: Program, drawing: Drawing, tolerance: Tolerance) -> Text {
   spare = Set.of(program.checks())
   names = program.measurements.keys().filter(name => {
-    finding = drawing.examine(program.measurements[name])
+    finding = examine(drawing.sheet, program.measurements[name])
     not spare.has(name)
       and finding is not :missing_point(_)
       and not finding.is_within(Tolerance { meters: 0, degrees: 0 })
   })
 
   if names.is_empty() { return "" }
-  section("Used, but not exact in the drawing", finding_lines(names, program, drawing, tolerance))
+  section(
+    "Used, but not exact in the drawing",
+    finding_lines(names, program, drawing.sheet, tolerance),
+  )
 }
 
 fn finding_lines(
   names: [Text],
   program: Program,
-  drawing: Drawing,
+  sheet: Sheet,
   tolerance: Tolerance,
 ) -> List<Text> {
   var rows: List<List<Text>> = [["measurement", "stated", "drawn", "off by"]]
   for name in names {
-    rows.push([name] + cells(drawing.examine(program.measurements[name]), tolerance))
+    rows.push([name] + cells(examine(sheet, program.measurements[name]), tolerance))
   }
 
   table_lines(rows)
@@ -261,7 +270,7 @@ fn cells(finding: Finding, tolerance: Tolerance) -> List<Text> {
   }
 }
 
-fn suspects(program: Program, fitted: Drawing, tolerance: Tolerance) -> Text {
+fn suspects(program: Program, fitted: Sheet, tolerance: Tolerance) -> Text {
   sides = slips.suspect_sides(program, tolerance).map(side => {
     "`{side.written()}`: all agree with `{side.reversed().written()}`"
   })
@@ -276,7 +285,7 @@ fn suspects(program: Program, fitted: Drawing, tolerance: Tolerance) -> Text {
   section("Suspects", if lines.is_empty() { ["no one measurement explains it"] } else { lines })
 }
 
-fn unchecked(program: Program, fitted: Drawing, tolerance: Tolerance) -> Text {
+fn unchecked(program: Program, fitted: Sheet, tolerance: Tolerance) -> Text {
   lines = slips.unchecked(program, fitted, tolerance).map(slip => {
     "{slip.name}: a slip of {slip.unit.show(slip.amount)} wouldn't show"
   })

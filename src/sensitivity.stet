@@ -1,13 +1,14 @@
 // Finds the points that a small error in one measurement would move far. It goes by trials, each of
 // which follows a program's steps, or fits again, with one value a little more or less.
 import ./deviation { Deviation }
-import ./drawing { Drawing, Tolerance, redraw }
+import ./drawing { redraw }
 import ./fitting { refit }
 import ./geometry { Vec, distance, rounding }
 import ./measurement { Measurement, Measurements, Point, Unit, Wall }
 import ./program { Program }
 import ./sheet { Sheet }
 import ./strain { Strain }
+import ./verdict { Tolerance }
 
 // A move of up to this many meters isn't worth a warning.
 const harmless_meters = 0.1
@@ -27,14 +28,14 @@ pub fn largest_moves(program: Program, places: Map<Point, Vec>, base: Wall?) -> 
 // The same for a fitted drawing, which every measurement has a hand in.
 pub fn largest_fitted_moves(
   program: Program,
-  fitted: Drawing,
+  fitted: Sheet,
   tolerance: Tolerance,
   places: Map<Point, Vec>,
   base: Wall?,
 ) -> Map<Point, Move> {
   moves_by(program, program.measurements.keys(), places, changed => {
-    refitted = try refit(program, fitted, Strain(changed, tolerance, fitted.sheet.places))
-    coordinates(refitted.sheet, base)
+    refitted = try refit(program, fitted, Strain(changed, tolerance, fitted.places))
+    coordinates(refitted, base)
   })
 }
 

@@ -1,14 +1,15 @@
 // Says what to measure again, by fitting again with one measurement left out or wrong, or one side.
 import parallel
 import ./deviation { Deviation }
-import ./drawing { Drawing, Finding, Tolerance }
 import ./fitting { refit }
 import ./inputs
-import ./measurement { Measurement, Measurements }
+import ./measurement { Measurement }
 import ./outcome { would_pass }
 import ./program { Program }
+import ./sheet { Sheet }
 import ./side { Side }
 import ./strain { Strain }
+import ./verdict { Finding, Tolerance, all_agree, examine }
 
 // A slip that ought to show is this many times the tolerance.
 const slip_factor = 10.0
@@ -19,12 +20,12 @@ const gentle_stages = 20
 pub data Suspect { name: Text, finding: Finding }
 
 // Returns each measurement without which all the others agree, by name.
-pub fn suspects(program: Program, fitted: Drawing, tolerance: Tolerance) -> List<Suspect> {
+pub fn suspects(program: Program, fitted: Sheet, tolerance: Tolerance) -> List<Suspect> {
   program.measurements.keys().sorted().filter_map(name => {
     others = program.measurements.filter((other, _) => other != name)
-    drawing = try refit(program, fitted, Strain(others, tolerance, fitted.sheet.places))
-    if not all_agree(drawing, others, tolerance) { return none }
-    Suspect { name, finding: drawing.examine(program.measurements[name]) }
+    sheet = try refit(program, fitted, Strain(others, tolerance, fitted.places))
+    if not all_agree(sheet, others, tolerance) { return none }
+    Suspect { name, finding: examine(sheet, program.measurements[name]) }
   })
 }
 
@@ -38,7 +39,7 @@ pub fn suspect_sides(program: Program, tolerance: Tolerance) -> List<Side> {
 }
 
 // Returns the slip of each measurement that could have slipped without showing, by name.
-pub fn unchecked(program: Program, fitted: Drawing, tolerance: Tolerance) -> List<Deviation> {
+pub fn unchecked(program: Program, fitted: Sheet, tolerance: Tolerance) -> List<Deviation> {
   slips = parallel.map(program.measurements.keys().sorted(), name => {
     slip = try slip_in(name, program.measurements[name], tolerance)
     if could_hide(slip, program, fitted, tolerance) { some(slip) } else { none }
@@ -58,7 +59,7 @@ fn slip_in(name: Text, measurement: Measurement, tolerance: Tolerance) -> Deviat
 }
 
 // The steps may lead to a drawing that no refit reaches, and the other way round.
-fn could_hide(slip: Deviation, program: Program, fitted: Drawing, tolerance: Tolerance) -> Bool {
+fn could_hide(slip: Deviation, program: Program, fitted: Sheet, tolerance: Tolerance) -> Bool {
   ways = slip.either_way().filter(way => is_possible(way, program.measurements[slip.name]))
   ways.any(way => refit_hides(way, program, fitted, tolerance))
     or ways.any(way => fresh_fit_hides(way, program, tolerance))
@@ -81,19 +82,19 @@ fn fresh_fit_hides(slip: Deviation, program: Program, tolerance: Tolerance) -> B
   would_pass(slipped, tolerance)
 }
 
-fn refit_hides(slip: Deviation, program: Program, fitted: Drawing, tolerance: Tolerance) -> Bool {
+fn refit_hides(slip: Deviation, program: Program, fitted: Sheet, tolerance: Tolerance) -> Bool {
   // A slip can swing a drawing so hard that a thin triangle folds on the way, though it needn't.
   // The measurement would then seem to be checked. So the second try brings it in a little at a
   // time.
-  drawing = refit_in_stages(1, slip, program, fitted, tolerance)
+  sheet = refit_in_stages(1, slip, program, fitted, tolerance)
     else refit_in_stages(gentle_stages, slip, program, fitted, tolerance)
     else return false
 
   program.measurements.all((name, measurement) => {
     if name == slip.name {
-      agrees_with_slip(drawing, measurement, slip, tolerance)
+      agrees_with_slip(sheet, measurement, slip, tolerance)
     } else {
-      drawing.examine(measurement).is_within(tolerance)
+      examine(sheet, measurement).is_within(tolerance)
     }
   })
 }
@@ -103,27 +104,27 @@ fn refit_in_stages(
   stages: Int,
   slip: Deviation,
   program: Program,
-  fitted: Drawing,
+  fitted: Sheet,
   tolerance: Tolerance,
-) -> Drawing? {
-  var drawing = copy fitted
+) -> Sheet? {
+  var sheet = copy fitted
   for stage in 1..=stages {
     so_far = Deviation { ..slip, amount: slip.amount * (F64(stage) / F64(stages)) }
-    var strain = Strain(program.measurements, tolerance, drawing.sheet.places)
+    var strain = Strain(program.measurements, tolerance, sheet.places)
     strain.suppose(so_far, program.measurements[slip.name])
-    drawing = try refit(program, drawing, strain)
+    sheet = try refit(program, sheet, strain)
   }
 
-  drawing
+  sheet
 }
 
 fn agrees_with_slip(
-  drawing: Drawing,
+  sheet: Sheet,
   stated: Measurement,
   slip: Deviation,
   tolerance: Tolerance,
 ) -> Bool {
-  :compared(found) = drawing.examine(stated) else return false
+  :compared(found) = examine(sheet, stated) else return false
 
   // Walls are compared without regard to which way they're turned, so only a turn's size counts.
   left_over = if stated.value() is none {
@@ -133,8 +134,4 @@ fn agrees_with_slip(
   }
 
   tolerance.allows(left_over, found.unit)
-}
-
-fn all_agree(drawing: Drawing, measurements: Measurements, tolerance: Tolerance) -> Bool {
-  measurements.all((_, measurement) => drawing.examine(measurement).is_within(tolerance))
 }

@@ -2,9 +2,9 @@
 // its tolerance. It's worked out very often, so points go by their positions in a list of places.
 import vectors { vec2 }
 import ./deviation { Deviation }
-import ./drawing { Tolerance }
 import ./geometry { Vec, rounding }
 import ./measurement { Measurement, Measurements, Point, opening }
+import ./verdict { Tolerance }
 
 // An angle is nearly flat if its sine is no more than this.
 const flat_sine = 1e-4

@@ -8,6 +8,7 @@ import ../fitting { fit }
 import ../helpers { any_tolerance, compiled_lines, fit_report_or_reason }
 import ../listing { read_program, write_program }
 import ../rooms { add_slip, as_measured, random_room }
+import ../verdict { all_agree }
 
 test "a fit has the run's points and sides, the least strain nearby, and an exact verdict" (
   seed: u64,
@@ -18,7 +19,7 @@ test "a fit has the run's points and sides, the least strain nearby, and an exac
   (program, tolerance) = (compiled_lines(lines), any_tolerance(edit rng))
   drawn = draw(program)
   fitted = fit(program, drawn, tolerance) catch _ { return }
-  places = fitted.sheet.places
+  places = fitted.places
   expect places.keys() == drawn.sheet.places.keys()
 
   stated: List<Text> = lines.map(line => "{line.trim_prefix("slip: ")}")
@@ -32,7 +33,7 @@ test "a fit has the run's points and sides, the least strain nearby, and an exac
     :not_drawn => panic("a fit has every point")
   }) == 0
 
-  expect fitted.is_good(program, tolerance) == agrees
+  expect all_agree(fitted, program.measurements, tolerance) == agrees
 
   least = strain_of(stated, places, tolerance.meters, tolerance.degrees) - 1e-9
   expect least <= strain_of(stated, drawn.sheet.places, tolerance.meters, tolerance.degrees)

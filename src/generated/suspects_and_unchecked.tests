@@ -1,7 +1,7 @@
 // A slip doesn't hide in a fit, and the lists of what to measure again are those of a slow model.
 import random { Rng }
 import vectors { vec2 }
-import ../drawing { Drawing, Tolerance, draw }
+import ../drawing { draw }
 import ../fitting { fit, refit }
 import ../geometry { distance }
 import ../helpers {
@@ -12,8 +12,10 @@ import ../listing { read_program, write_program }
 import ../outcome { would_pass }
 import ../program { Program }
 import ../rooms { Room, add_slip, as_measured, convex_room, random_room, reversed_side, whole }
+import ../sheet { Sheet }
 import ../slips { unchecked }
 import ../strain { Strain }
+import ../verdict { Tolerance, all_agree, examine }
 
 // Returns every wall and side of a convex room, its diagonals from one corner, and some others.
 fn survey(room: Room, edit rng: Rng) -> List<Text> {
@@ -87,9 +89,8 @@ test "a right angle is unchecked if a refit with an angle in its place would hid
     is_hidden = [-10.0, 10.0].any(factor => {
       var turned = copy program.measurements
       turned[name] = :angle(from, corner, to, 90 + factor * tolerance.degrees)
-      drawing =
-        refit(program, fitted, Strain(turned, tolerance, fitted.sheet.places)) else return false
-      turned.all((_, each_one) => drawing.examine(each_one).is_within(tolerance))
+      drawing = refit(program, fitted, Strain(turned, tolerance, fitted.places)) else return false
+      turned.all((_, each_one) => examine(drawing, each_one).is_within(tolerance))
     })
 
     if is_hidden { expect listed.has(name) }
@@ -99,7 +100,11 @@ test "a right angle is unchecked if a refit with an angle in its place would hid
 // The model below makes no refits. It fits each changed plan afresh, from its own steps, which
 // comes to the same in a room that's well measured.
 
-fn fitted_afresh(program: Program) -> Drawing { fit(program, draw(program), usual) }
+fn fitted_afresh(program: Program) -> Sheet { fit(program, draw(program), usual) }
+
+fn agrees_afresh(program: Program) -> Bool {
+  all_agree(fitted_afresh(program), program.measurements, usual)
+}
 
 fn with_errors(program: Program, name: Text, meters: F64) -> List<Program> {
   value = program.measurements[name].value() else panic("a survey has only distances")
@@ -113,11 +118,11 @@ test "the suspects and the unchecked are those that fresh fits would give" (seed
   var lines = as_measured(survey(convex_room(edit rng), edit rng), edit rng)
   if rng.chance(0.5) { add_slip(edit lines, 0.1, edit rng) }
   program = compiled_lines(lines)
-  is_good = fitted_afresh(program).is_good(program, usual)
+  is_good = agrees_afresh(program)
   var suspects = List<Text>(), unchecked = List<Text>()
   for name, measurement in program.measurements {
     if is_good {
-      if with_errors(program, name, 0.1).any(tried => fitted_afresh(tried).is_good(tried, usual)) {
+      if with_errors(program, name, 0.1).any(tried => agrees_afresh(tried)) {
         unchecked.push("{name}: a slip of 0.100 m wouldn't show")
       }
 
@@ -129,8 +134,8 @@ test "the suspects and the unchecked are those that fresh fits would give" (seed
     others = compiled_lines(lines.filter(line => not line.contains("distance {from} {to} ")))
     if not others.unfixed.is_empty() { continue }
     drawing = fitted_afresh(others)
-    if drawing.is_good(others, usual) {
-      length = distance(drawing.sheet.at(from), drawing.sheet.at(to))
+    if all_agree(drawing, others.measurements, usual) {
+      length = distance(drawing.at(from), drawing.at(to))
       suspects.push("{name}: the others agree without it, and make it {length.to_fixed(3)} m")
     }
   }

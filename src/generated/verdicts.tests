@@ -1,10 +1,11 @@
 // However wrong a plan is, its drawing keeps its sides, and is passed only if all agrees.
 import random
 import ../auditor { audit }
-import ../drawing { Tolerance, draw }
+import ../drawing { draw }
 import ../helpers { compiled_lines, usual }
 import ../plan { read_plan }
 import ../rooms { as_measured, convex_room, random_room, reversed_side }
+import ../verdict { Tolerance, examine }
 
 // However wrong a plan is, its drawing keeps its sides, and the verdict is what the auditor finds.
 fn expect_honest_drawing(lines: [Text]) {
@@ -27,7 +28,7 @@ fn expect_honest_drawing(lines: [Text]) {
   // The tolerances that are tried are just above and just below the worst errors.
   enough = Tolerance { meters, degrees }
   has_directions =
-    program.measurements.all((_, each_one) => drawing.examine(each_one) is not :no_direction)
+    program.measurements.all((_, each_one) => examine(drawing.sheet, each_one) is not :no_direction)
   expect drawing.is_good(program, enough) == (drawing.unfixed.is_empty() and has_directions)
   if meters > 1e-6 {
     expect not drawing.is_good(program, Tolerance { ..enough, meters: meters - 1e-6 })
