@@ -107,7 +107,10 @@ fn compile(file: Path?) -> Exit {
     fail Stop { exit: :bad_input, message: "that's a program already" }
   }
 
-  program = compiler.compile(read_plan(text)) catch NoDistance(lack) { return name_points(lack) }
+  program = compiler.compile(read_plan(text)) catch NoDistance(lack) {
+    return complain_of_no_distance(lack)
+  }
+
   print(Printout { text: listing.write_program(program) })
   for line in report.cant_fix_lines(program.unfixed) { io.print_error(line) }
   if program.unfixed.is_empty() { :good } else { :flawed }
@@ -148,7 +151,7 @@ fn answer<T: Amount>(method: Method, file: Path?, options: Options<T>) -> Exit {
 
   program = load(file, options.set) catch NoDistance(lack) {
     print(report.lay_out_nothing(method, format))
-    return name_points(lack)
+    return complain_of_no_distance(lack)
   }
 
   outcome = Outcome(method, program, tolerance)
@@ -162,7 +165,7 @@ spec fn asked<T: Amount>(options: Options<T>) -> Tolerance {
 }
 
 // A plan with no distance has no program, and so none of its points is fixed.
-fn name_points(lack: NoDistance) -> Exit {
+fn complain_of_no_distance(lack: NoDistance) -> Exit {
   points = lack.points.join(", ")
   io.print_error("riscar: the plan has no distance to start from, so these aren't fixed: {points}")
   :flawed

@@ -10,6 +10,7 @@ import ./sensitivity { Move, largest_fitted_moves, largest_moves }
 import ./sheet { Sheet }
 import ./slips
 import ./verdict { Finding, Tolerance, all_agree, examine }
+import ./view { View }
 
 // Where curves cross at less than this, an error of 1 cm moves their point by more than 10 cm.
 const shallow_degrees = 5
@@ -27,7 +28,7 @@ pub fn lay_out(
 ) -> Printout {
   // The points that are printed are those of the drawing that's judged, whatever the format.
   claim point_rows called
-  claim before point_rows(places) { are_coordinates_of(places, outcome.shown(), program) }
+  claim before point_rows(places) { identical(places, View(program, outcome).places) }
 
   // The measurements are compared with that drawing too, by the same tolerances.
   claim before finding_lines(_, reported, shown, allowed) {
@@ -38,23 +39,16 @@ pub fn lay_out(
   claim (csv called) == (format == :csv)
   claim (fit_report called) == (format == :report and outcome.fit is :made(_))
 
+  view = View(program, outcome)
   printout = match (format, outcome.fit) {
-    (:csv, _) => csv(program, outcome)
-    (:report, :made(fitted)) => {
-      Printout { text: fit_report(program, outcome.drawn, fitted, tolerance) }
-    }
+    (:csv, _) => csv(program, view, outcome.drawn.unfixed)
+    (:report, :made(fitted)) => Printout { text: fit_report(program, view, fitted, tolerance) }
     (:report, :not_asked | :refused(_)) => {
-      Printout { text: report(program, outcome.drawn, tolerance) }
+      Printout { text: run_report(program, view, outcome.drawn, tolerance) }
     }
   }
 
   if outcome.fit is :refused(reason) { printout.not_fitted(reason, format) } else { printout }
-}
-
-// They're from the base, or else from the start.
-spec fn are_coordinates_of(places: Map<Point, Vec>, sheet: Sheet, program: Program) -> Bool {
-  identical(some(places), sheet.coordinates(program.base else program.start.wall))
-    or identical(places, sheet.places)
 }
 
 // This is for a plan that has no program, and so no point that's fixed.
@@ -65,16 +59,21 @@ pub fn lay_out_nothing(method: Method, format: Format) -> Printout {
 
 // Begins a printout by saying why there's no fit.
 fn Printout.not_fitted(take self, reason: NoFit, format: Format) -> Printout {
-  line = not_fitted(reason)
+  cause = match reason {
+    :unfixed => "some points aren't fixed"
+    :touching(point) => "the lines or circles of {point} only touch"
+    :against(side) => "the best fit goes against {side.written()}"
+  }
+
+  line = "Not fitted, as {cause}."
   match format {
     :report => Printout { ..self, text: "{line}\n{@text}" }
     :csv => Printout { ..self, caveats: [line] + @caveats }
   }
 }
 
-fn report(program: Program, drawing: Drawing, tolerance: Tolerance) -> Text {
-  view = view_of(program, drawing.sheet)
-  moves = largest_moves(program, view.places, view.base)
+fn run_report(program: Program, view: View, drawing: Drawing, tolerance: Tolerance) -> Text {
+  moves = largest_moves(program, view)
   sections = [
     points(program, view),
     section("Not fixed", unfixed_lines(drawing.unfixed)),
@@ -85,10 +84,8 @@ fn report(program: Program, drawing: Drawing, tolerance: Tolerance) -> Text {
   sections.filter(text => not text.is_empty()).join("\n")
 }
 
-// `drawn` is what the program's steps give, and `fitted` is where its points went from there.
-fn fit_report(program: Program, drawn: Drawing, fitted: Sheet, tolerance: Tolerance) -> Text {
-  view = fitted_view(program, drawn, fitted)
-  moves = largest_fitted_moves(program, fitted, tolerance, view.places, view.base)
+fn fit_report(program: Program, view: View, fitted: Sheet, tolerance: Tolerance) -> Text {
+  moves = largest_fitted_moves(program, view, fitted, tolerance)
   names = program.measurements.keys().sorted()
   sections = [
     points(program, view),
@@ -110,28 +107,12 @@ const csv_header = "point,x,y\n"
 
 // An importer stops at the first line that isn't a point. So the lines that say which points are
 // missing, and whether the rest are from another base, are caveats.
-fn csv(program: Program, outcome: Outcome) -> Printout {
-  view = if outcome.fit is :made(fitted) {
-    fitted_view(program, outcome.drawn, fitted)
-  } else {
-    view_of(program, outcome.drawn.sheet)
-  }
-
+fn csv(program: Program, view: View, unfixed: Unfixed) -> Printout {
   // A point's name has no comma, space or double quote, so nothing needs quoting.
   lines = point_rows(view.places).map(row => "{row.join(",")}\n")
-  var caveats = cant_fix_lines(outcome.drawn.unfixed)
+  var caveats = cant_fix_lines(unfixed)
   if view.base is none { caveats.insert(0, stand_in_line(program)) }
   Printout { text: csv_header + lines.join(""), caveats }
-}
-
-fn not_fitted(reason: NoFit) -> Text {
-  cause = match reason {
-    :unfixed => "some points aren't fixed"
-    :touching(point) => "the lines or circles of {point} only touch"
-    :against(side) => "the best fit goes against {side.written()}"
-  }
-
-  "Not fitted, as {cause}."
 }
 
 fn section(title: Str, lines: [Text]) -> Text {
@@ -142,25 +123,6 @@ fn section(title: Str, lines: [Text]) -> Text {
 fn table_lines(rows: [List<Text>]) -> List<Text> {
   unicode.format_table(rows, [:left, :right, :right, :right]).lines().map(line => "{line}")
 }
-
-// The coordinates that are printed. If there's no base, they're the sheet's own.
-data View { base: Wall?, places: Map<Point, Vec> }
-
-fn view_of(program: Program, sheet: Sheet) -> View {
-  base = program.base else program.start.wall
-  places = sheet.coordinates(base) else return from_start(sheet)
-  View { base, places }
-}
-
-fn fitted_view(program: Program, drawn: Drawing, fitted: Sheet) -> View {
-  if view_of(program, drawn.sheet).base is none {
-    from_start(fitted)
-  } else {
-    view_of(program, fitted)
-  }
-}
-
-fn from_start(sheet: Sheet) -> View { View { base: none, places: sheet.places } }
 
 fn points(program: Program, view: View) -> Text {
   if view.base is some(base) { return point_table(base, view.places) }

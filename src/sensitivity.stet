@@ -3,12 +3,13 @@
 import ./deviation { Deviation }
 import ./drawing { redraw }
 import ./fitting { refit }
-import ./geometry { Vec, distance, rounding }
-import ./measurement { Measurement, Measurements, Point, Unit, Wall }
+import ./geometry { distance, rounding }
+import ./measurement { Measurement, Measurements, Point, Unit }
 import ./program { Program }
 import ./sheet { Sheet }
 import ./strain { Strain }
 import ./verdict { Tolerance }
+import ./view { View }
 
 // A move of up to this many meters isn't worth a warning.
 const harmless_meters = 0.1
@@ -16,35 +17,32 @@ const harmless_meters = 0.1
 // A small error in one measurement, whichever way it is, moves a point by `meters`.
 pub data Move { error: Deviation, meters: F64 }
 
-// Returns the largest move of each point that some trial moves far. `places` has the coordinates
-// that are taken from `base`, or the sheet's own if that's none.
-pub fn largest_moves(program: Program, places: Map<Point, Vec>, base: Wall?) -> Map<Point, Move> {
+// Returns the largest move of each point that some trial moves far, in the coordinates of `view`.
+pub fn largest_moves(program: Program, view: View) -> Map<Point, Move> {
   // No step reads a spare measurement, so it can't move anything.
   spare = Set.of(program.checks())
   used = program.measurements.keys().filter(name => not spare.has(name))
-  moves_by(program, used, places, changed => coordinates(redraw(program, changed), base))
+  moves_by(program, used, view, changed => redraw(program, changed))
 }
 
 // The same for a fitted drawing, which every measurement has a hand in.
 pub fn largest_fitted_moves(
   program: Program,
+  view: View,
   fitted: Sheet,
   tolerance: Tolerance,
-  places: Map<Point, Vec>,
-  base: Wall?,
 ) -> Map<Point, Move> {
-  moves_by(program, program.measurements.keys(), places, changed => {
-    refitted = try refit(program, fitted, Strain(changed, tolerance, fitted.places))
-    coordinates(refitted, base)
+  moves_by(program, program.measurements.keys(), view, changed => {
+    refit(program, fitted, Strain(changed, tolerance, fitted.places))
   })
 }
 
-// `places_with` returns a trial's coordinates, or none if it doesn't count.
+// `sheet_with` returns a trial's drawing, or none if it doesn't count.
 fn moves_by(
   program: Program,
   names: [Text],
-  places: Map<Point, Vec>,
-  places_with: fn(Measurements) -> Map<Point, Vec>?,
+  view: View,
+  sheet_with: fn(Measurements) -> Sheet?,
 ) -> Map<Point, Move> {
   var measurements = copy program.measurements, moves = Map<Point, Move>()
   for name in names.sorted() {
@@ -52,8 +50,9 @@ fn moves_by(
     error = small_error_in(name, stated) else continue
     for trial in error.either_way() {
       measurements[name] = trial.applied_to(stated) else continue
-      moved = places_with(measurements) else continue
-      for point, place in places {
+      sheet = sheet_with(measurements) else continue
+      moved = view.coordinates_of(sheet) else continue
+      for point, place in view.places {
         meters = distance(place, moved.get(point) else continue)
         if is_far(meters) and (moves.get(point) is not some(largest) or largest.is_under(meters)) {
           moves[point] = Move { error, meters }
@@ -73,10 +72,6 @@ fn small_error_in(name: Text, measurement: Measurement) -> Deviation? {
     :angle(_, _, _, _) => Deviation { name, amount: 0.1, unit: :degrees }
     :right_angle(_, _, _) | :parallel(_, _) | :perpendicular(_, _) | :aligned(_) => none
   }
-}
-
-fn coordinates(take sheet: Sheet, base: Wall?) -> Map<Point, Vec>? {
-  if base is some(wall) { sheet.coordinates(wall) } else { sheet.places }
 }
 
 fn is_far(meters: F64) -> Bool { meters > harmless_meters + rounding }

@@ -1,6 +1,7 @@
 import ./drawing { draw }
 import ./helpers { compiled, fit_report, lines_under, lines_with, run_report }
 import ./listing { read_program, write_program }
+import ./measurement { Wall }
 import ./inputs
 
 fn moves(program: Program) -> List<Text> { lines_with("moves it by", run_report(program)) }

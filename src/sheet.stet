@@ -51,12 +51,16 @@ pub fn Sheet.direction(self, wall: Wall) -> Vec? {
   if @coincide(from, to) { none } else { (to - from) / distance(from, to) }
 }
 
-// Returns every point's coordinates, after the sheet is moved so that `base` runs from the origin
-// along the x axis. Returns none if the base isn't drawn, or has no direction.
-pub fn Sheet.coordinates(self, base: Wall) -> Map<Point, Vec>? {
-  if not (@has(base.from) and @has(base.to)) { return none }
+// Returns the direction of a base, or none if it isn't drawn as a line.
+pub fn Sheet.axis(self, base: Wall) -> Vec? {
+  if @has(base.from) and @has(base.to) { @direction(base) } else { none }
+}
 
-  (origin, x_axis) = (@at(base.from), try @direction(base))
+// Returns every point's coordinates, after the sheet is moved so that `base` runs from the origin
+// along the x axis.
+pub fn Sheet.coordinates(self, base: Wall) -> Map<Point, Vec>? {
+  x_axis = try @axis(base)
+  origin = @at(base.from)
   Map.of_pairs(@places.map((point, place) => {
     (point, vec2(x_axis.dot(place - origin), x_axis.cross(place - origin)))
   }))
