@@ -25,15 +25,32 @@ pub fn choose(crossings: [Vec], step: Step, sheet: Sheet, measurements: Measurem
     }
   }
 
-  standings = crossings.map(place => standing_of(place, step, sheet, measurements))
-  chosen = standings.find(:allowed) else fail why_none_is_allowed(crossings, step, sheet)
-  for index, standing in standings {
-    if index != chosen and standing != :ruled_out {
-      fail Trouble.ambiguous(crossings[chosen], crossings[index])
+  var chosen: Int? = none, rival: Int? = none
+  for index, place in crossings {
+    invariant if chosen is some(at) {
+      0 <= at < index and fits(crossings[at], step, sheet)
+    } else {
+      every at in 0..index { not fits(crossings[at], step, sheet) }
+    }
+
+    invariant if rival is some(at) {
+      0 <= at < index and chosen != at and not is_excluded(crossings[at], step, sheet, measurements)
+    } else {
+      every at in 0..index {
+        chosen == at or is_excluded(crossings[at], step, sheet, measurements)
+      }
+    }
+
+    match standing_of(place, step, sheet, measurements) {
+      :allowed if chosen is none => chosen = index
+      :allowed | :in_doubt => rival = index
+      :ruled_out => {}
     }
   }
 
-  crossings[chosen]
+  place = crossings[chosen else fail why_none_is_allowed(crossings, step, sheet)]
+  if rival is some(other) { fail Trouble.ambiguous(place, crossings[other]) }
+  place
 }
 
 // A crossing stands as it does with the side that's most against it.

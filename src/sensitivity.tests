@@ -1,8 +1,8 @@
 import ./drawing { draw }
 import ./helpers { compiled, fit_report, lines_under, lines_with, run_report }
+import ./inputs
 import ./listing { read_program, write_program }
 import ./measurement { Wall }
-import ./inputs
 
 fn moves(program: Program) -> List<Text> { lines_with("moves it by", run_report(program)) }
 
