@@ -18,8 +18,23 @@ expect_text() {
   grep -qF -- "$2" "$1" || { echo "expected '$2' in $1, but got: $(cat "$1")"; exit 1; }
 }
 
+project="$(dirname "$0")/.."
+
+# Checks that README.md shows the whole of a file, as one indented block.
+expect_shown() {
+  case "$(sed 's/^    //' "$project/README.md")" in
+    *"$(cat "$1")"*) ;;
+    *) echo "README.md doesn't show this: $(cat "$1")"; exit 1 ;;
+  esac
+}
+
 # These are the commands in README.md.
-example="$(dirname "$0")/../examples/sala.plan"
+expect_shown "$project/examples/quarto.plan"
+expect_exit 0 "$PROGRAM" run "$project/examples/quarto.plan"
+expect_text out 'D      0.000  3.600'
+expect_shown out
+
+example="$project/examples/sala.plan"
 expect_exit 0 "$PROGRAM" compile "$example"
 mv out sala.steps
 expect_exit 0 "$PROGRAM" run sala.steps
@@ -32,6 +47,7 @@ expect_exit 1 "$PROGRAM" fit "$example" --set diagonal=6.05
 expect_text out 'diagonal: the others agree without it, and make it 5.870 m'
 expect_exit 0 "$PROGRAM" fit "$example" --csv
 expect_text out 'C,5.206,3.100'
+expect_shown out
 
 if [ -c /dev/full ]; then
   for command in run 'run --csv' 'fit --csv'; do
